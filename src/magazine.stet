@@ -1,0 +1,28 @@
+// The pages that a station has to send.
+import ./codes { Row, screen_rows }
+import ./packet { PageNumber }
+import ./schedule { Popularity }
+
+// Hundredths of a second since the station went on the air.
+pub type Time = Size
+
+pub const body_rows = screen_rows - 1
+
+pub data Edition { from: Time, body: [Row; body_rows], links: Row }
+
+pub data Page { number: PageNumber, popularity: Popularity, editions: List<Edition> }
+  where editions.size > 0 and editions[0].from == 0,
+    every i in 1..editions.size { editions[i - 1].from < editions[i].from }
+
+// The station's name goes in the header of every page, between the number and the clock.
+pub const max_name_size = 26
+
+pub data Magazine { name: List<u8>, pages: List<Page> }
+  where name.size <= max_name_size,
+    pages.size > 0,
+    every i in 1..pages.size { pages[i - 1].number < pages[i].number }
+
+// Returns the position of the latest edition that has been published by this time.
+pub fn Page.edition_at(self, time: Time) -> Size {
+  @editions.partition_point(edition => edition.from <= time) - 1
+}

@@ -1,0 +1,35 @@
+// What goes over the air. A page is sent as 25 packets in a row: its header, 23 rows of text, and
+// a row of links that's never displayed.
+import ./codes { Row, screen_rows }
+
+pub type PageNumber = Int where 100 <= it <= 899
+
+pub const header_row = 0
+pub const links_row = screen_rows
+pub const packets_per_page = links_row + 1
+
+pub type RowNumber = Int where 0 <= it < packets_per_page
+
+// A page's editions are counted from 0.
+pub data Stamp { page: PageNumber, edition: Size }
+
+pub data Packet { stamp: Stamp, row: RowNumber, bytes: Row }
+
+// The keys that lead from one page to another.
+pub type Link = red | green | yellow | blue | up | down
+
+// The row of links has a 16-bit page number for each key. Anything else means that it has no link.
+pub const no_links: Row = [0; codes.columns]
+
+pub fn read_link(bytes: Row, link: Link) -> PageNumber? {
+  PageNumber.of(bytes.load_le16(2 * Int(link)))
+}
+
+pub fn write_link(edit bytes: Row, link: Link, page: PageNumber) {
+  claim read_link(bytes, link) == page
+  claim every other: Link {
+    if other != link { read_link(bytes, other) == read_link(old bytes, other) }
+  }
+
+  bytes.store_le16(2 * Int(link), u16(page))
+}

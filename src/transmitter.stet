@@ -1,0 +1,130 @@
+// Sends the loop around forever, a few packets between each frame and the next.
+//
+// Packets are numbered from 0 by ticks, and every turn takes the same number of them. So what's on
+// the air at any tick can be worked out directly, without running through the ticks before it.
+import ./codes { Color, Row }
+import ./magazine { Magazine, Time }
+import ./packet { Packet, PageNumber, Stamp, header_row, links_row, packets_per_page }
+import ./schedule
+
+// There are 25 frames a second.
+const frame_time: Time = 4
+
+// Teletext has 16 spare lines between two frames.
+pub type RowsPerFrame = Int where 1 <= it <= 16
+
+pub type Tick = Size
+
+pub type Transmitter {
+  pub readonly magazine: Magazine,
+  pub readonly order: List<Size>,  // The position in the magazine of each turn's page.
+  rows_per_frame: RowsPerFrame,
+  turns: Map<PageNumber, Turns>,
+}
+  // The loop has every page of the magazine in it.
+  claim every page in 0..@magazine.pages.size { @order.has(page) }
+
+// A page's position in the magazine, and its turns in one loop, from first to last.
+data Turns { page: Size, in_loop: List<Size> }
+
+pub fn Transmitter.new(
+  take magazine: Magazine,
+  spare: schedule.Spare,
+  rows_per_frame: RowsPerFrame,
+) -> Transmitter {
+  claim identical(result.magazine, old magazine)
+
+  order = schedule.plan(magazine.pages.map(page => page.popularity), spare)
+  var turns = Map<PageNumber, Turns>()
+  for turn, page in order {
+    turns.get_or_insert(magazine.pages[page].number, Turns { page, in_loop: [] }).in_loop.push(turn)
+  }
+
+  Transmitter { magazine, order, rows_per_frame, turns }
+}
+
+pub fn Transmitter.time_of(self, tick: Tick) -> Time { tick / @rows_per_frame * frame_time }
+
+// Returns the first tick at this time or after it.
+pub fn Transmitter.tick_at(self, time: Time) -> Tick { time.ceil_div(frame_time) * @rows_per_frame }
+
+pub fn Transmitter.has_page(self, number: PageNumber) -> Bool { @turns.has(number) }
+
+pub fn Transmitter.packet_at(self, tick: Tick) -> Packet {
+  // Each turn sends every row of the page that the loop has there.
+  claim result.row == tick % packets_per_page
+  claim result.stamp.page == @magazine.pages[@order[tick / packets_per_page % @order.size]].number
+
+  // A row of text comes from the edition that it's stamped with.
+  claim if header_row < result.row < links_row {
+    any page in @magazine.pages {
+      page.number == result.stamp.page
+        and result.bytes == page.editions[result.stamp.edition].body[result.row - 1]
+    }
+  }
+
+  row = tick % packets_per_page
+  position = @order[tick / packets_per_page % @order.size]
+  page = @magazine.pages[position]
+
+  // The edition is chosen as the turn starts. One that's published part way waits for the next.
+  started = @time_of(tick - row)
+  edition = page.edition_at(started)
+  bytes = match row {
+    packet.header_row => header(page.number, @magazine.name, started)
+    packet.links_row => @with_neighbors(page.editions[edition].links, position)
+    else => page.editions[edition].body[row - 1]
+  }
+
+  Packet { stamp: Stamp { page: page.number, edition }, row, bytes }
+}
+
+// Returns the first tick, from `from` on, that has the header of this page in a later edition than
+// `held`. Returns none if that never comes.
+pub fn Transmitter.next_header(self, number: PageNumber, held: Size?, from: Tick) -> Tick? {
+  turns = try @turns.get(number)
+  var earliest = from
+  if held is some(edition) {
+    newer = try @magazine.pages[turns.page].editions.get(edition + 1)
+    earliest = max(earliest, @tick_at(newer.from))
+  }
+
+  first_turn = earliest.ceil_div(packets_per_page)
+  offset = first_turn % @order.size
+  next = turns.in_loop.get(turns.in_loop.partition_point(turn => turn < offset))
+    else (turns.in_loop[0] + @order.size)
+  (first_turn - offset + next) * packets_per_page
+}
+
+// The up and down keys lead to the nearest pages that exist, and wrap around at the ends.
+fn Transmitter.with_neighbors(self, links: Row, position: Size) -> Row {
+  pages = @magazine.pages
+  var bytes = links
+  packet.write_link(edit bytes, :up, pages[(position + 1) % pages.size].number)
+  packet.write_link(edit bytes, :down, pages[(position + pages.size - 1) % pages.size].number)
+  bytes
+}
+
+fn header(number: PageNumber, name: [u8], sent: Time) -> Row {
+  var bytes = codes.blank_row
+  bytes[0] = 'P'
+  write_digits(edit bytes[1..4], number)
+  bytes[4] = codes.letters_in + u8(Int(Color.yellow))
+  bytes[5..5 + name.size].copy_from(name)
+  bytes[31] = codes.letters_in + u8(Int(Color.cyan))
+
+  seconds = sent / 100
+  bytes[32..].copy_from("hh:mm:ss")
+  write_digits(edit bytes[32..34], seconds / 3600 % 24)
+  write_digits(edit bytes[35..37], seconds / 60 % 60)
+  write_digits(edit bytes[38..40], seconds % 60)
+  bytes
+}
+
+fn write_digits(edit bytes: [u8], number: Size) {
+  var rest = number
+  for at in reverse 0..bytes.size {
+    bytes[at] = '0' + u8(rest % 10)
+    rest /= 10
+  }
+}

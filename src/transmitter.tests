@@ -1,0 +1,69 @@
+import ./packet { Link }
+import ./samples { SamplePage, Station, draft, sample_row }
+
+fn on_air(take drafts: List<samples.Draft>) -> Transmitter {
+  Station { drafts, spare: 0, rows_per_frame: 5 }.on_air()
+}
+
+test "a header has the page's number, the station's name and the time of day" {
+  expect header(205, "NEWS", ((24 + 13) * 3600 + 7 * 60 + 9) * 100 + 99)
+    == "P205\x03NEWS                      \x0613:07:09".bytes
+}
+
+test "up and down lead to pages that exist, and wrap around" {
+  air = on_air([draft(100, [107, none, none, 101]), draft(103), draft(107)])
+  expect Link.all.map(link => packet.read_link(air.packet_at(24).bytes, link))
+    == [107, none, none, 101, 103, 107]
+  expect packet.read_link(air.packet_at(74).bytes, :up) == 100
+}
+
+test "an edition that's published during a turn waits for the next" {
+  // A turn takes 0.20 seconds, and the editions come at 0.01 and at 0.40.
+  air = on_air([draft(100), draft(100, after: 0), draft(100, after: 38)])
+  expect [0, 24, 25, 49, 50].map(tick => air.packet_at(tick).stamp.edition) == [0, 0, 1, 1, 2]
+}
+
+test "only the set number of rows goes between two frames" (station: Station, frame: u32) {
+  air = station.on_air()
+  first = air.tick_at(4 * Int(frame))
+  expect air.tick_at(4 * Int(frame) + each(1..5)) == first + station.rows_per_frame
+  for row in 0..station.rows_per_frame { expect air.time_of(first + row) == 4 * Int(frame) }
+}
+
+test "any loop's worth of ticks sends every row of every page" (station: Station, start: u32) {
+  air = station.on_air()
+  var sent = Set<(Int, Int)>()
+  for offset in 0..air.order.size * 25 {
+    heard = air.packet_at(Int(start) + offset)
+    sent.add((heard.stamp.page, heard.row))
+    if 0 < heard.row < 24 {
+      expect heard.bytes == sample_row(heard.stamp.page, heard.stamp.edition, heard.row)
+    }
+  }
+
+  expect sent.size == air.magazine.pages.size * 25
+}
+
+test "the next header is the one that a search finds" (
+  station: Station,
+  page: SamplePage,
+  held: u8?,
+  start: u16,
+) {
+  air = station.on_air()
+  edition = held.map(n => Size(n % 3))
+  from = Int(start) % 2000
+
+  // By the end, a whole loop has gone out since the third edition of any page.
+  var expected: Tick? = none
+  for tick in from..max(from, air.tick_at(3 * 401)) + 25 * (air.order.size + 1) {
+    if tick % 25 != 0 { continue }
+    stamp = air.packet_at(tick).stamp
+    if stamp.page == page and stamp.edition > (edition else -1) {
+      expected = tick
+      break
+    }
+  }
+
+  expect air.next_header(page, edition, from) == expected
+}
