@@ -1,0 +1,140 @@
+import ./packet { Stamp }
+import ./samples { SamplePage, sample_row }
+
+fn packet_of(page: PageNumber, edition: Size, row: Int, links: [PageNumber] = []) -> Packet {
+  var bytes = if row == 24 { packet.no_links } else { sample_row(page, edition, row) }
+  if row == 24 {
+    for key, target in links { packet.write_link(edit bytes, Link.all[key], target) }
+  }
+
+  Packet { stamp: Stamp { page, edition }, row, bytes }
+}
+
+// Returns true if the screen changed.
+fn Receiver.send(
+  edit self,
+  page: PageNumber,
+  edition: Size = 0,
+  links: [PageNumber] = [],
+  from: Int = 0,
+  to: Int = 25,
+) -> ignorable Bool {
+  var has_changed = false
+  for row in from..to {
+    if @hear(packet_of(page, edition, row, links)) { has_changed = true }
+  }
+
+  has_changed
+}
+
+fn Receiver.type_in(edit self, digits: Str) {
+  for digit in digits.bytes { _ = @press(:digit(digit - '0')) }
+}
+
+fn Receiver.showing(self) -> (Int, Int)? {
+  stamp = try @screen()?.stamp
+  (stamp.page, stamp.edition)
+}
+
+fn Receiver.pages_held(self) -> List<Int> {
+  @slots.filter_map(slot => slot.map(sheet => Int(sheet.stamp.page))).sorted()
+}
+
+fn reading(page: PageNumber, links: [PageNumber] = []) -> Receiver {
+  var set = Receiver()
+  set.type_in("{page}")
+  set.send(page, 0, links)
+  set
+}
+
+test "three digits dial a page, and a leading 0 or 9 is ignored" {
+  var set = Receiver()
+  set.type_in("0989")
+  expect set.dialed is none
+  expect set.press(:digit(9)) == :dialed(899)
+}
+
+test "another key abandons a half-typed number" {
+  var set = Receiver()
+  set.type_in("12")
+  expect set.press(:link(:red)) == :no_link(:red)
+  set.type_in("300")
+  expect set.dialed == 300
+}
+
+test "a page is shown with its last row, and the old one stays until then" {
+  var set = reading(100, links: [101])
+  expect set.press(:link(:red)) == :dialed(101)
+  expect not set.send(102) and not set.send(101, to: 24)
+  expect set.showing() == (100, 0)
+  expect set.send(101, from: 24)
+  expect set.showing() == (101, 0)
+}
+
+test "a page that was read is still there, and is kept up to date" {
+  var set = reading(100)
+  set.type_in("101")
+  set.send(101)
+  expect not set.send(100, edition: 1)
+  set.type_in("100")
+  expect set.showing() == (100, 1)
+  expect set.pages_held() == [100, 101]
+}
+
+test "a new edition replaces the old all at once, and is concealed again" {
+  var set = reading(100)
+  _ = set.press(:reveal_key)
+  expect not set.send(100) and not set.send(100, edition: 1, to: 24)
+  expect set.showing() == (100, 0) and set.is_revealed
+  expect set.send(100, edition: 1, from: 24)
+  expect set.showing() == (100, 1) and not set.is_revealed
+  expect set.pages_held() == [100]
+}
+
+test "the halves of two editions don't make a page" {
+  var set = reading(100)
+  expect not set.send(100, edition: 1, to: 12) and not set.send(100, edition: 2, from: 12)
+  expect set.showing() == (100, 0)
+  expect set.send(100, edition: 2)
+}
+
+type Edition = Int where 0 <= it <= 2
+type Cut = Int where 0 <= it <= 25
+
+type Step =
+  | dial(SamplePage)
+  | key(Key)
+  | whole(SamplePage, Edition, links: [SamplePage; 4])
+  | part(SamplePage, Edition, from: Cut, to: Cut)
+
+// A real transmitter is far kinder than this. Here pages are cut up, and editions go backward.
+test "whatever is heard, the page being read is whole and stays put" (steps: List<Step>) {
+  var set = Receiver()
+  for step in steps {
+    before = set.showing()
+    match step {
+      :dial(page) => set.type_in("{page}")
+      :key(key) => _ = set.press(key)
+      :whole(page, edition, links) => {
+        set.send(page, edition, links.map(link => PageNumber(link)))
+        if page == set.dialed { expect set.showing() is some(now) and now.0 == page }
+      }
+      :part(page, edition, from, to) => set.send(page, edition, [], from, to)
+    }
+
+    (page, edition) = set.showing() else {
+      expect before is none
+      continue
+    }
+
+    if before is some(earlier) and earlier.0 == page {
+      expect edition >= earlier.1
+    } else {
+      expect page == set.dialed
+    }
+
+    for row in 0..24 {
+      expect set.screen()?.packets[row].bytes == sample_row(page, edition, row)
+    }
+  }
+}
