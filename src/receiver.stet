@@ -19,6 +19,9 @@ pub type Response =
 // The digits of a page number that have been pressed so far.
 type Typed = Int where 0 <= it <= 89
 
+// The pages that a receiver wants beside the one on its screen, from most to least wanted.
+type Wishes = [PageNumber?; room - 1]
+
 pub type Receiver {
   slots: [Sheet?; room] = [none; room],
   shown: Slot? = none,
@@ -26,6 +29,7 @@ pub type Receiver {
   pub readonly dialed: PageNumber? = none,
   pub readonly is_revealed: Bool = false,
   typed: Typed = 0,
+  last_link: Link? = none,
 }
   // The screen only ever has a whole page on it.
   claim if @shown is some(slot) { @slots[slot] is some(sheet) and sheet.is_complete() }
@@ -62,6 +66,7 @@ pub fn Receiver.press(edit self, key: Key) -> Response {
     }
     :link(link) => {
       page = @screen()?.link(link) else return :no_link(link)
+      @last_link = link
       @dial(page)
     }
     :reveal_key => {
@@ -111,13 +116,14 @@ fn Receiver.hear_header(edit self, header: Packet) {
   if @catching.take() is some(slot) { @slots[slot] = none }
 
   page = header.stamp.page
+  wishes = @wishes()
   if @edition_held(page) is some(held) {
     if header.stamp.edition <= held { return }
-  } else if page != @dialed {
+  } else if not wishes.has(page) {
     return
   }
 
-  slot = @slot_for(page)
+  slot = @slot_for(page, wishes)
   @slots[slot] = Sheet(header)
   @catching = slot
 }
@@ -160,19 +166,45 @@ pub fn Receiver.edition_held(self, page: PageNumber) -> Size? {
   @slots[try @slot_with(page)]?.stamp.edition
 }
 
+// The dialed page comes first. The rest are guesses at the next key: the same one as last time,
+// and then the links of the page on the screen in order.
+fn Receiver.wishes(self) -> Wishes {
+  var wishes: Wishes = [none; room - 1]
+  sheet = @screen() else {
+    wishes[0] = @dialed
+    return wishes
+  }
+
+  reading = sheet.stamp.page
+  add_wish(edit wishes, @dialed, reading)
+  if @last_link is some(link) { add_wish(edit wishes, sheet.link(link), reading) }
+  for link in Link.all { add_wish(edit wishes, sheet.link(link), reading) }
+  wishes
+}
+
+fn add_wish(edit wishes: Wishes, page: PageNumber?, reading: PageNumber) {
+  if page is none or page == reading or wishes.has(page) { return }
+  if wishes.find(none) is some(free) { wishes[free] = page }
+}
+
 // Chooses the slot to assemble a page in, which is the one whose contents would be missed least.
-fn Receiver.slot_for(self, page: PageNumber) -> Slot {
+fn Receiver.slot_for(self, page: PageNumber, wishes: Wishes) -> Slot {
   claim result != @shown
 
   var best: Slot = if @shown == 0 { 1 } else { 0 }
   for slot in 0..room {
-    if slot != @shown and worth(@slots[slot], page) < worth(@slots[best], page) { best = slot }
+    if slot == @shown { continue }
+    if worth(@slots[slot], page, wishes) < worth(@slots[best], page, wishes) { best = slot }
   }
 
   best
 }
 
-fn worth(contents: Sheet?, incoming: PageNumber) -> Int {
-  sheet = contents else return 0
-  if sheet.stamp.page == incoming { -1 } else { 1 }
+// From least to most: an old edition of the incoming page, nothing, a page that's no longer
+// wanted, and then the wishes.
+fn worth(contents: Sheet?, incoming: PageNumber, wishes: Wishes) -> Int {
+  sheet = contents else return 1
+  if sheet.stamp.page == incoming { return 0 }
+  rank = wishes.find(sheet.stamp.page) else return 2
+  2 + wishes.size - rank
 }

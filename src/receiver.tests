@@ -98,6 +98,53 @@ test "the halves of two editions don't make a page" {
   expect set.send(100, edition: 2)
 }
 
+fn Receiver.send_all(edit self) {
+  for page in 100..=107 { @send(page) }
+}
+
+test "the first three links are caught ahead, and turn at once" {
+  var set = reading(100, links: [105, 103, 106, 101, 102, 107])
+  set.send_all()
+  expect set.pages_held() == [100, 103, 105, 106] and set.showing() == (100, 0)
+  expect set.press(:link(:green)) == :dialed(103)
+  expect set.showing() == (103, 0)
+}
+
+test "no room is wasted on a repeated link, or a link to the page itself" {
+  var set = reading(100, links: [101, 100, 101, 102, 103])
+  set.send_all()
+  expect set.pages_held() == [100, 101, 102, 103]
+}
+
+test "someone who's paging up has the next page caught first" {
+  var set = reading(100, links: [105, 105, 105, 105, 101])
+  _ = set.press(:link(:up))
+  set.send(101, links: [105, 106, 107, 104, 102])
+  set.send_all()
+  expect set.pages_held() == [101, 102, 105, 106]
+}
+
+test "the dialed page and a new edition each take the room of the least likely guess" {
+  var set = reading(100, links: [101, 102, 103])
+  set.send_all()
+  set.send(100, edition: 1, links: [101, 102, 103], to: 24)
+  expect set.pages_held() == [100, 100, 101, 102] and set.showing() == (100, 0)
+  set.send(100, edition: 1, links: [101, 102, 103], from: 24)
+  set.send(103)
+  expect set.pages_held() == [100, 101, 102, 103]
+
+  set.type_in("107")
+  set.send(107, to: 24)
+  expect set.pages_held() == [100, 101, 102, 107] and set.showing() == (100, 1)
+}
+
+test "a page that's dialed while it's being caught ahead isn't started again" {
+  var set = reading(100, links: [101])
+  set.send(101, to: 10)
+  _ = set.press(:link(:red))
+  expect set.send(101, from: 10)
+}
+
 type Edition = Int where 0 <= it <= 2
 type Cut = Int where 0 <= it <= 25
 
