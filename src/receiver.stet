@@ -104,6 +104,20 @@ pub fn Receiver.hear(edit self, heard: Packet) -> Bool {
   @finish(slot, page)
 }
 
+pub fn Receiver.is_catching(self) -> Bool { @catching is not none }
+
+// Calls `visit` with each page that the receiver is listening for, and the edition of it that it
+// holds. Unless it's catching a page, it ignores all but the headers of these in later editions.
+pub fn Receiver.each_interest(self, visit: fn(PageNumber, Size?)) {
+  for slot in @slots {
+    if slot is some(sheet) { visit(sheet.stamp.page, sheet.stamp.edition) }
+  }
+
+  for wish in @wishes() {
+    if wish is some(page) and @slot_with(page) is none { visit(page, none) }
+  }
+}
+
 fn Receiver.dial(edit self, page: PageNumber) -> Response {
   @dialed = page
   @is_revealed = false
@@ -162,7 +176,7 @@ fn Receiver.slot_with(self, page: PageNumber) -> Slot? {
   none
 }
 
-pub fn Receiver.edition_held(self, page: PageNumber) -> Size? {
+fn Receiver.edition_held(self, page: PageNumber) -> Size? {
   @slots[try @slot_with(page)]?.stamp.edition
 }
 

@@ -1,0 +1,123 @@
+import ./packet { Stamp }
+import ./samples { Pause, SamplePage, Station, draft, sample_row }
+
+type Action = dial(SamplePage) | link(Link) | reveal_key
+data Step { after: Pause, action: Action }
+
+data Seen { time: Time, event: Event, screen: Stamp? }
+
+fn presses_for(steps: [Step]) -> List<Press> {
+  var presses = List<Press>(), time = 0
+  for step in steps {
+    time += step.after
+    keys: List<Key> = match step.action {
+      :dial(page) => [:digit(1), :digit(0), :digit(page % 10)]
+      :link(link) => [:link(link)]
+      :reveal_key => [:reveal_key]
+    }
+
+    for key in keys { presses.push(Press { time, key }) }
+  }
+
+  presses
+}
+
+fn watched(air: Transmitter, steps: [Step]) -> List<Seen> {
+  var seen = List<Seen>()
+  watch(air, presses_for(steps), (time, event, set) => {
+    seen.push(Seen { time, event, screen: set.screen()?.stamp })
+  })
+
+  seen
+}
+
+// Three pages go in order, and each takes 25 frames, which is one second.
+fn events(steps: [Step]) -> List<(Int, Event)> {
+  drafts: List<samples.Draft> = [draft(100), draft(101), draft(102), draft(102, after: 399)]
+  air = Station { drafts, spare: 0, rows_per_frame: 1 }.on_air()
+  watched(air, steps).map(seen => (Int(seen.time), seen.event))
+}
+
+fn dial(page: SamplePage, after: Pause = 0) -> Step { Step { after, action: :dial(page) } }
+
+test "a viewer who just misses a header waits for a whole loop" {
+  expect events([dial(101, after: 100)]) == [(196, :arrived(101, 96))]
+  expect events([dial(101, after: 101)]) == [(496, :arrived(101, 395))]
+}
+
+test "a page that was caught ahead takes no time, and is updated later" {
+  expect events([dial(101), Step { after: 300, action: :link(:up) }])
+    == [(196, :arrived(101, 196)), (300, :ready(102)), (596, :updated)]
+}
+
+test "dialing the same page goes on waiting, and dialing another gives up" {
+  expect events([dial(101), dial(101, after: 150)]) == [(196, :arrived(101, 196))]
+  expect events([dial(101), dial(107, after: 50)]) == [(50, :gave_up(101, 50)), (50, :missing(107))]
+}
+
+test "with nothing on the screen, there's nothing to follow or reveal" {
+  expect events([Step { after: 0, action: :reveal_key }, Step { after: 1, action: :link(:up) }])
+    == [(1, :no_link(:up))]
+}
+
+// The plain version runs frame by frame, and gives the receiver every packet.
+test "skipping ahead changes nothing" (station: Station, steps: List<Step>) {
+  air = station.on_air()
+  presses = presses_for(steps.first_items(20))
+  var last_change = presses.last()?.time else 0
+  for page in air.magazine.pages {
+    for edition in page.editions { last_change = max(last_change, edition.from) }
+  }
+
+  var session = Session {}, pressed = 0, expected = List<Seen>()
+  for frame in 0..last_change / 4 + 3 * 25 * air.order.size / station.rows_per_frame + 25 {
+    while presses.get(pressed) is some(press) and press.time <= 4 * frame {
+      session.press(air, press, (time, event, set) => {
+        expected.push(Seen { time, event, screen: set.screen()?.stamp })
+      })
+
+      pressed += 1
+    }
+
+    for _ in 0..station.rows_per_frame {
+      session.hear_next(air, (_, event, set) => {
+        expected.push(Seen { time: 4 * frame, event, screen: set.screen()?.stamp })
+      })
+    }
+  }
+
+  expect watched(air, steps.first_items(20)) == expected
+}
+
+test "every screen is one published edition, whole" (station: Station, steps: List<Step>) {
+  air = station.on_air()
+  watch(air, presses_for(steps), (time, _, set) => {
+    sheet = set.screen() else return
+    Stamp { page, edition } = sheet.stamp
+    expect air.magazine.pages.any(one => one.number == page and one.editions[edition].from <= time)
+    for row in 1..24 {
+      expect sheet.packets[row].bytes == sample_row(page, edition, row)
+    }
+  })
+}
+
+test "whatever came before, a dialed page comes within a loop and a turn, and ends up current" (
+  station: Station,
+  steps: List<Step>,
+  pause: Pause,
+  choice: u8,
+) {
+  air = station.on_air()
+  page = air.magazine.pages[Int(choice) % air.magazine.pages.size]
+
+  // Dialing another page first ends any earlier wait for this one.
+  all_steps = steps + [dial(if page.number == 100 { 101 } else { 100 }), dial(page.number, pause)]
+  dialed_at = all_steps.sum(step => step.after)
+  seen = watched(air, all_steps)
+  last = seen.last_where(one => one.event is not :updated) else panic("the dial had no answer")
+  expect last.screen?.page == page.number
+  expect last.event == :arrived(page.number, last.time - dialed_at)
+    or (last.event == :ready(page.number) and last.time == dialed_at)
+  expect last.time - dialed_at <= 4 * (25 * (air.order.size + 1)).ceil_div(station.rows_per_frame)
+  expect seen.last()?.screen == Stamp { page: page.number, edition: page.editions.size - 1 }
+}
