@@ -3,7 +3,7 @@
 // Nearly every packet is one that the receiver ignores, so this skips straight to the next header
 // that it wants. The cost follows the number of pages caught, and not the hours on the air.
 import ./magazine { Time }
-import ./packet { Link, PageNumber }
+import ./packet { Link, PageNumber, Stamp }
 import ./receiver { Key, Receiver }
 import ./transmitter { Tick, Transmitter }
 
@@ -14,7 +14,7 @@ pub type Event =
   | arrived(PageNumber, waited: Time)
   | gave_up(PageNumber, waited: Time)  // the viewer dialed another page first
   | missing(PageNumber)                // dialed, but not in the magazine
-  | updated                            // the page on the screen has a new edition
+  | updated(Stamp)                     // the page on the screen has a new edition
   | toggled_reveal
   | no_link(Link)
 
@@ -59,14 +59,15 @@ fn Session.next_wanted(self, air: Transmitter, until: Tick) -> Tick {
 fn Session.hear_next<E>(edit self, air: Transmitter, notice: fn(Time, Event, Receiver) fails E) {
   tick = @tick
   @tick += 1
-  if not @set.hear(air.packet_at(tick)) { return }
+  heard = air.packet_at(tick)
+  if not @set.hear(heard) { return }
 
   now = air.time_of(tick)
   if @wait is some(wait) and @is_showing(wait.page) {
     notice(now, :arrived(wait.page, now - wait.since), @set)
     @wait = none
   } else {
-    notice(now, :updated, @set)
+    notice(now, :updated(heard.stamp), @set)
   }
 }
 

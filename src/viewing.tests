@@ -1,4 +1,3 @@
-import ./packet { Stamp }
 import ./samples { Pause, SamplePage, Station, draft, sample_row }
 
 type Action = dial(SamplePage) | link(Link) | reveal_key
@@ -46,8 +45,11 @@ test "a viewer who just misses a header waits for a whole loop" {
 }
 
 test "a page that was caught ahead takes no time, and is updated later" {
-  expect events([dial(101), Step { after: 300, action: :link(:up) }])
-    == [(196, :arrived(101, 196)), (300, :ready(102)), (596, :updated)]
+  expect events([dial(101), Step { after: 300, action: :link(:up) }]) == [
+    (196, :arrived(101, 196)),
+    (300, :ready(102)),
+    (596, :updated(Stamp { page: 102, edition: 1 })),
+  ]
 }
 
 test "dialing the same page goes on waiting, and dialing another gives up" {
@@ -114,7 +116,7 @@ test "whatever came before, a dialed page comes within a loop and a turn, and en
   all_steps = steps + [dial(if page.number == 100 { 101 } else { 100 }), dial(page.number, pause)]
   dialed_at = all_steps.sum(step => step.after)
   seen = watched(air, all_steps)
-  last = seen.last_where(one => one.event is not :updated) else panic("the dial had no answer")
+  last = seen.last_where(one => one.event is not :updated(_)) else panic("the dial had no answer")
   expect last.screen?.page == page.number
   expect last.event == :arrived(page.number, last.time - dialed_at)
     or (last.event == :ready(page.number) and last.time == dialed_at)

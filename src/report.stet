@@ -1,0 +1,116 @@
+// Writes up what each viewer saw, and how long they waited for it.
+import unicode
+import ./magazine { Time }
+import ./paint { Look }
+import ./receiver { Receiver }
+import ./screen
+import ./script { Viewer }
+import ./transmitter { Transmitter }
+import ./viewing { Event }
+
+// Waits that were given up count toward the total and the longest.
+data Tally {
+  seen: Size = 0,
+  ready: Size = 0,
+  gave_up: Size = 0,
+  total_wait: Time = 0,
+  longest_wait: Time = 0,
+}
+
+// Screens are left out if there's no `look`. The report goes to `write` a piece at a time.
+pub fn write_viewings<E>(
+  air: Transmitter,
+  viewers: [Viewer],
+  look: Look?,
+  write: fn([u8]) fails E,
+) {
+  var summary: List<List<Text>> = [["viewer", "pages", "ready", "gave up", "waited", "longest"]]
+  var piece = ""
+  for viewer in viewers {
+    write("== {viewer.name} ==\n")
+    var tally = Tally {}
+    viewing.watch(air, viewer.presses, (time, event, set) => {
+      tally.count(event)
+      piece.clear()
+      add_caption(edit piece, time, event, set)
+      if look is some(chosen) and changes_screen(event) { add_screen(edit piece, set, chosen) }
+      write(piece)
+    })
+
+    write("\n")
+    summary.push(tally.summary_row(viewer.name))
+  }
+
+  write(unicode.format_table(summary, [:left, :right, :right, :right, :right, :right]))
+}
+
+fn add_caption(edit out: Text, time: Time, event: Event, set: Receiver) {
+  add_seconds(edit out, time)
+  match event {
+    :ready(page) => out.add("  {page} was ready, with no wait")
+    :arrived(page, waited) => {
+      out.add("  {page} arrived after ")
+      add_seconds(edit out, waited)
+    }
+    :gave_up(page, waited) => {
+      out.add("  gave up on {page} after ")
+      add_seconds(edit out, waited)
+    }
+    :missing(page) => out.add("  {page} isn't in the magazine")
+    :updated(stamp) => out.add("  {stamp.page} changed to edition {stamp.edition + 1}")
+    :toggled_reveal => out.add(if set.is_revealed { "  revealed" } else { "  concealed" })
+    :no_link(link) => out.add("  {link.name} leads nowhere")
+  }
+
+  out.push('\n')
+}
+
+table changes_screen(event: Event) -> Bool {
+  :ready(_) or :arrived(_, _) or :updated(_) or :toggled_reveal => true
+  :gave_up(_, _) or :missing(_) or :no_link(_)                  => false
+}
+
+fn add_screen(edit out: Text, set: Receiver, look: Look) {
+  sheet = set.screen() else panic("the event put a page on the screen")
+  screen.decode(
+    row => sheet.packets[row].bytes,
+    set.is_revealed,
+    line => paint.add_line(edit out, line, look),
+  )
+  out.push('\n')
+}
+
+fn Tally.count(edit self, event: Event) {
+  match event {
+    :ready(_) => {
+      @seen += 1
+      @ready += 1
+    }
+    :arrived(_, waited) => {
+      @seen += 1
+      @add_wait(waited)
+    }
+    :gave_up(_, waited) => {
+      @gave_up += 1
+      @add_wait(waited)
+    }
+    :missing(_) | :updated(_) | :toggled_reveal | :no_link(_) => {}
+  }
+}
+
+fn Tally.add_wait(edit self, waited: Time) {
+  @total_wait += waited
+  @longest_wait = max(@longest_wait, waited)
+}
+
+fn Tally.summary_row(self, name: Str) -> List<Text> {
+  [name, "{@seen}", "{@ready}", "{@gave_up}", seconds(@total_wait), seconds(@longest_wait)]
+}
+
+fn add_seconds(edit out: Text, time: Time) { out.add("{time / 100}.{time / 10 % 10}{time % 10}s") }
+
+fn seconds(time: Time) -> Text {
+  var text = ""
+  add_seconds(edit text, time)
+  text
+}
