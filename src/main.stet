@@ -21,7 +21,7 @@ data Options {
 
 Options is cli.Cli { file as "FILE", show as "--show" }
 
-type Show = screens | waits
+type Show = screens | waits | schedule
 
 fn main() -> u8 {
   options = cli.read<Options>("carousel") catch e { return cli.report(e) }
@@ -40,6 +40,7 @@ fn main() -> u8 {
   io.with_stdout(write => match options.show {
     :screens => report.write_viewings(air, viewers, look, write)
     :waits => report.write_viewings(air, viewers, none, write)
+    :schedule => write(report.describe_loop(air))
   }) catch e {
     return report_error(3, "the output is incomplete: {e.text()}")
   }

@@ -54,6 +54,26 @@ test "each viewer's waits, worked by hand" with scenarios {
   })
 }
 
+test "the schedule gives the popular page every other turn" with scenarios {
+  expected = """
+    The loop has 6 turns, and takes 1.20s.
+
+    100 101 100 102 100 103
+
+    page  popularity  turns  wait at most
+    100           90      3         0.60s
+    101            1      1         1.40s
+    102            0      1         1.40s
+    103            1      1         1.40s
+
+    """
+  input = "page 100 popularity 90\npage 101\npage 102 popularity 0\npage 103"
+  with_tool(() => {
+    expect run_command("--show schedule --repeats 2 --rows 5", input: input)
+      == CommandResult { stdout: expected }
+  })
+}
+
 fn plain_screen(header: Str, first_row: Str) -> Text {
   "|{header}|\n|{first_row.pad_end(40)}|\n" + "|{" ".repeat(40)}|\n".repeat(22) + "\n"
 }

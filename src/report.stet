@@ -44,6 +44,26 @@ pub fn write_viewings<E>(
   write(unicode.format_table(summary, [:left, :right, :right, :right, :right, :right]))
 }
 
+// Lists the loop's pages in the order that they're sent, and then what each page gets.
+pub fn describe_loop(air: Transmitter) -> Text {
+  pages = air.magazine.pages
+  turns = air.order.size
+  var out = "The loop has {turns.with_noun("turn", "turns")}, "
+  out.add("and takes {seconds(air.duration_of(turns))}.\n\n")
+  for line in air.order.chunks(20) {
+    out.add(line.map(position => "{pages[position].number}").join(" ") + "\n")
+  }
+
+  var rows: List<List<Text>> = [["page", "popularity", "turns", "wait at most"]]
+  for page in pages {
+    sent = air.turns_of(page.number).size
+    wait = seconds(air.wait_limit(page.number))
+    rows.push(["{page.number}", "{page.popularity}", "{sent}", wait])
+  }
+
+  out + "\n" + unicode.format_table(rows, [:left, :right, :right, :right])
+}
+
 fn add_caption(edit out: Text, time: Time, event: Event, set: Receiver) {
   add_seconds(edit out, time)
   match event {

@@ -50,6 +50,28 @@ pub fn Transmitter.tick_at(self, time: Time) -> Tick { time.ceil_div(frame_time)
 
 pub fn Transmitter.has_page(self, number: PageNumber) -> Bool { @turns.has(number) }
 
+// Returns which turns of the loop send a page, from first to last.
+pub fn Transmitter.turns_of(self, number: PageNumber) -> [Size] {
+  turns = @turns.get(number) else return []
+  turns.in_loop
+}
+
+// Returns a time that no viewer of this page waits longer than. The worst case is to dial just
+// after its header, at the start of its longest gap.
+pub fn Transmitter.wait_limit(self, number: PageNumber) -> Time {
+  require @has_page(number)
+
+  turns = @turns_of(number)
+  var gap = turns[0] + @order.size - turns[turns.size - 1]
+  for i in 1..turns.size { gap = max(gap, turns[i] - turns[i - 1]) }
+  @duration_of(gap + 1)
+}
+
+// This is rounded up to whole frames.
+pub fn Transmitter.duration_of(self, turns: Size) -> Time {
+  (turns * packets_per_page).ceil_div(@rows_per_frame) * frame_time
+}
+
 pub fn Transmitter.packet_at(self, tick: Tick) -> Packet {
   // Each turn sends every row of the page that the loop has there.
   claim result.row == tick % packets_per_page

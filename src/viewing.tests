@@ -121,5 +121,6 @@ test "whatever came before, a dialed page comes within a loop and a turn, and en
   expect last.event == :arrived(page.number, last.time - dialed_at)
     or (last.event == :ready(page.number) and last.time == dialed_at)
   expect last.time - dialed_at <= 4 * (25 * (air.order.size + 1)).ceil_div(station.rows_per_frame)
+  expect last.time - dialed_at <= air.wait_limit(page.number)
   expect seen.last()?.screen == Stamp { page: page.number, edition: page.editions.size - 1 }
 }
