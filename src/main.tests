@@ -1,5 +1,5 @@
 // These tests run the real main on a simulated machine.
-import server/scenarios { CommandResult, run_command, start_command }
+import server/scenarios { CommandResult, run_command, start_command, write_file }
 
 const station = """
   station TV
@@ -129,5 +129,36 @@ test "a reader that goes away ends the tool with 141" with scenarios {
     process = start_command("in")
     process.close_output()
     expect process.wait_for_exit(1m) == 141
+  })
+}
+
+const demo: [u8] = embed "../examples/gullfax.txt"
+
+test "the demo station plays, and its quiz keeps its answers until they are revealed"
+    with scenarios {
+  expected = """
+    == Ann ==
+    0.24s  100 arrived after 0.24s
+    8.00s  101 was ready, with no wait
+    12.00s  200 was ready, with no wait
+    15.72s  200 changed to edition 2
+    20.00s  300 was ready, with no wait
+
+    == Bob ==
+    1.40s  gave up on 888 after 0.40s
+    5.96s  400 arrived after 4.56s
+    9.00s  revealed
+    12.72s  888 arrived after 0.72s
+    18.00s  777 isn't in the magazine
+
+    viewer  pages  ready  gave up  waited  longest
+    Ann         4      3        0   0.24s    0.24s
+    Bob         2      0        1   5.68s    4.56s
+
+    """
+  with_tool(() => {
+    write_file("demo", demo)
+    expect run_command("demo --show waits") == CommandResult { stdout: expected }
+    expect run_command("demo --plain").stdout.count("bagels") == 1
   })
 }
