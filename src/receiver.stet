@@ -120,8 +120,11 @@ pub fn Receiver.each_interest(self, visit: fn(PageNumber, Size?)) {
 
 fn Receiver.dial(edit self, page: PageNumber) -> Response {
   @dialed = page
-  @is_revealed = false
-  if @slot_with(page) is some(slot) { @shown = slot }
+  if @slot_with(page) is some(slot) {
+    @shown = slot
+    @is_revealed = false
+  }
+
   :dialed(page)
 }
 

@@ -91,6 +91,18 @@ test "a new edition replaces the old all at once, and is concealed again" {
   expect set.pages_held() == [100]
 }
 
+test "a revealed page stays revealed until another takes its place" {
+  var set = reading(100)
+  _ = set.press(:reveal_key)
+  set.type_in("101")
+  expect set.is_revealed
+  set.send(101)
+  expect not set.is_revealed
+  _ = set.press(:reveal_key)
+  set.type_in("100")
+  expect not set.is_revealed
+}
+
 test "the halves of two editions don't make a page" {
   var set = reading(100)
   expect not set.send(100, edition: 1, to: 12) and not set.send(100, edition: 2, from: 12)
