@@ -11,3 +11,20 @@
 4. If I dial a page that's in the magazine, I get that page within one loop and one turn, and the wait that's printed is the wait that I had.
 5. A page is never sent less often than a less popular one, and its repeats are spread around the loop.
 6. Nobody cheats: only the set number of rows goes between two frames, and a receiver holds at most four pages.
+
+## Other rules that a user would notice
+- If every page has popularity 0, the spare turns aren't used. Where equally popular pages can't share them evenly, the lower numbers get the odd ones.
+- Every page is on the air from the start, and takes a whole turn, however few rows it has.
+- An edition goes out from the first turn of its page that starts at or after its time. One that's replaced before then is never sent.
+- A receiver is off until its first page is dialed. After its last press it stays on, so later editions of the page on its screen are still printed.
+- A receiver only starts to catch a page at its header.
+- A wait runs from the press that dials the page to the frame with its last row. A press comes before rows that are sent at the same instant.
+- Dialing the page that's being waited for doesn't restart the wait. Dialing another gives it up, and that time still counts toward "waited" and "longest".
+- A page that's already in the receiver is shown at once, even if a newer edition hasn't come around yet. Its header has the time that it was sent.
+- Pages that are no longer wanted stay in the receiver, and are kept up to date, until their room is needed.
+- The color keys, up and down follow the page on the screen, even while another is being waited for. Up and down skip numbers that have no page, and wrap around.
+- A leading 0 or 9 is ignored, and any key but a digit abandons a half-typed number.
+- A page that isn't in the magazine is reported at once, counts as no wait, and leaves the old page on the screen. A link may lead to one, and a receiver, which can't know, keeps room for it.
+- A new page or edition starts out concealed.
+- Double height does nothing in the header or on the last row.
+- Viewers are printed one after another, in the script's order.
