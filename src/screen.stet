@@ -1,5 +1,4 @@
 // Decodes rows of bytes into cells of color, as a television's character generator does.
-import arrays
 import ./codes { Color, Pattern, Row, columns, screen_rows }
 
 pub type Letter = u8 where 0x20 <= it < 0x7f
@@ -35,8 +34,8 @@ pub fn decode<E>(row_at: fn(Size) -> Row, is_revealed: Bool, show: fn(Line) fail
     // Double height covers the next row, so neither the header nor the last row may use it.
     line = decode_row(row_at(number), is_revealed, may_be_tall: 0 < number < screen_rows - 1)
     if line.any(cell => cell.style.is_tall) {
-      show(arrays.map(line, cell => top_half(cell)))
-      show(arrays.map(line, cell => bottom_half(cell)))
+      show(halved(line, top_half))
+      show(halved(line, bottom_half))
       number += 2
     } else {
       show(line)
@@ -115,6 +114,12 @@ fn Pen.set_ink(edit self, ink: Color, draws_blocks: Bool) {
 fn Pen.set_height(edit self, is_tall: Bool) {
   if is_tall != @style.is_tall { @held = space }
   @style.is_tall = is_tall
+}
+
+fn halved(line: Line, half: fn(Cell) -> Cell) -> Line {
+  var halves = line
+  for edit cell in halves { cell = half(cell) }
+  halves
 }
 
 // Blocks are stretched over both lines. A terminal can't stretch a letter, so it stays on top.
