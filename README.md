@@ -10,7 +10,7 @@ A toy television text service. A transmitter sends a magazine of pages around a 
 
 With no file, it reads standard input. `--plain` leaves out the color. `--rows` is how many rows fit between two frames (1 to 16, and 4 by default), and `--repeats` is how many spare turns the loop has for popular pages (up to 100,000, and twice the number of pages by default). Pictures need a terminal that can draw Unicode's 2 by 3 blocks, such as 🬕🬹🬨.
 
-It exits with 1 for a mistake in the script, 2 for a bad option or a file that can't be read, and another code above 0 if output was lost.
+It exits with 1 for a mistake in the script, 2 for a bad option or a file that can't be read, and 3 if output was lost.
 
 ## A station's script
 
@@ -77,6 +77,6 @@ A receiver can't hold a fifth page, since its memory is an array of four.
 - That a dialed page does arrive, within a loop and a turn, that the printed waits are right, and that editions only go forward.
 - That repeats follow popularity and are spread out, and that only the set number of rows goes between frames.
 - Which pages are caught ahead, and that skipping ahead in time gives what a frame-by-frame run does.
-- Reading the script, decoding the control bytes, and drawing the screen.
+- Reading the script, passing rows unchanged from the transmitter to the printed screen, decoding the control bytes, and drawing.
 
 Indexes and arithmetic that aren't proved safe are checked as the program runs.
