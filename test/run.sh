@@ -32,3 +32,15 @@ expect_text err 'no such file or folder'
 
 expect_exit 0 "$PROGRAM" --help
 expect_text out usage
+
+# Output is lost when the disk is full. A short report is only written as the program ends, and a
+# long one fails part way.
+onto_full_disk() { "$@" > /dev/full; }
+
+{ cat in; seq -f '%g reveal' 1000; } > long
+for script in in long; do
+  for show in screens waits schedule; do
+    expect_exit 3 onto_full_disk "$PROGRAM" "$script" --show "$show"
+    expect_text err 'carousel: the output is incomplete: "standard output": the disk is full'
+  done
+done
