@@ -24,5 +24,8 @@ pub data Magazine { name: List<u8>, pages: List<Page> }
 
 // Returns the position of the latest edition that has been published by this time.
 pub fn Page.edition_at(self, time: Time) -> Size {
+  claim result < @editions.size
+  claim every i, edition in @editions { (edition.from <= time) == (i <= result) }
+
   @editions.partition_point(edition => edition.from <= time) - 1
 }

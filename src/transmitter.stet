@@ -3,8 +3,8 @@
 // Packets are numbered from 0 by ticks, and every turn takes the same number of them. So what's on
 // the air at any tick can be worked out directly, without running through the ticks before it.
 import ./codes { Color, Row }
-import ./magazine { Magazine, Time }
-import ./packet { Packet, PageNumber, Stamp, header_row, links_row, packets_per_page }
+import ./magazine { Magazine, Page, Time }
+import ./packet { Link, Packet, PageNumber, Stamp, header_row, links_row, packets_per_page }
 import ./schedule
 
 // There are 25 frames a second.
@@ -23,6 +23,7 @@ pub type Transmitter {
 }
   // The loop has every page of the magazine in it.
   claim every page in 0..@magazine.pages.size { @order.has(page) }
+  claim every page in @order { page < @magazine.pages.size }
 
 // A page's position in the magazine, and its turns in one loop, from first to last.
 data Turns { page: Size, in_loop: List<Size> }
@@ -72,18 +73,43 @@ pub fn Transmitter.duration_of(self, turns: Size) -> Time {
   (turns * packets_per_page).ceil_div(@rows_per_frame) * frame_time
 }
 
+// The page whose turn this tick is in.
+pub spec fn Transmitter.page_at(self, tick: Int) -> Page {
+  @magazine.pages[@order[tick / packets_per_page % @order.size]]
+}
+
+// True if the packet has what the magazine has for its page, edition and row. Up and down lead to
+// the pages on either side. This doesn't say what's in a header.
+pub spec fn is_from(magazine: Magazine, sent: Packet) -> Bool {
+  pages = magazine.pages
+  any position, page in pages {
+    page.number == sent.stamp.page
+      and page.editions.get(sent.stamp.edition) is some(edition)
+      and (if header_row < sent.row < links_row { sent.bytes == edition.body[sent.row - 1] })
+      and if sent.row == links_row {
+        every link: Link {
+          packet.read_link(sent.bytes, link) == match link {
+            :red | :green | :yellow | :blue => packet.read_link(edition.links, link)
+            :up => pages[if position == pages.size - 1 { 0 } else { position + 1 }].number
+            :down => pages[if position == 0 { pages.size - 1 } else { position - 1 }].number
+          }
+        }
+      }
+  }
+}
+
 pub fn Transmitter.packet_at(self, tick: Tick) -> Packet {
   // Each turn sends every row of the page that the loop has there.
   claim result.row == tick % packets_per_page
-  claim result.stamp.page == @magazine.pages[@order[tick / packets_per_page % @order.size]].number
+  claim result.stamp.page == @page_at(tick).number
 
-  // A row of text comes from the edition that it's stamped with.
-  claim if header_row < result.row < links_row {
-    any page in @magazine.pages {
-      page.number == result.stamp.page
-        and result.bytes == page.editions[result.stamp.edition].body[result.row - 1]
-    }
+  // The whole turn is the latest edition that had been published when it started.
+  claim every i, edition in @page_at(tick).editions {
+    (edition.from <= @time_of(tick - result.row)) == (i <= result.stamp.edition)
   }
+
+  // Its text and its links come from the edition that it's stamped with.
+  claim is_from(@magazine, result)
 
   row = tick % packets_per_page
   position = @order[tick / packets_per_page % @order.size]

@@ -17,6 +17,14 @@ test "up and down lead to pages that exist, and wrap around" {
   expect packet.read_link(air.packet_at(74).bytes, :up) == 100
 }
 
+test "each edition is sent with its own links" {
+  air = on_air([draft(100, [101, 102, none, none]), draft(100, [103, none, none, 104])])
+  expect Link.all.map(link => packet.read_link(air.packet_at(24).bytes, link))
+    == [101, 102, none, none, 100, 100]
+  expect Link.all.map(link => packet.read_link(air.packet_at(49).bytes, link))
+    == [103, none, none, 104, 100, 100]
+}
+
 test "an edition that's published during a turn waits for the next" {
   // A turn takes 0.20 seconds, and the editions come at 0.01 and at 0.40.
   air = on_air([draft(100), draft(100, after: 0), draft(100, after: 38)])
