@@ -29,6 +29,7 @@ pub type Receiver {
   pub readonly dialed: PageNumber? = none,
   pub readonly is_revealed: Bool = false,
   typed: Typed = 0,
+  digits: ProofOnly<List<Digit>> = proof_only([]),  // The keys that `typed` stands for.
   last_link: Link? = none,
 }
   // The screen only ever has a whole page on it.
@@ -37,7 +38,18 @@ pub type Receiver {
   // Arriving rows go to an unfinished page, so never to the one on the screen.
   claim if @catching is some(slot) { @slots[slot] is some(sheet) and not sheet.is_complete() }
 
-pub fn Receiver.new() -> Receiver { Receiver {} }
+  claim match @digits {
+    [] => @typed == 0
+    [first] => 1 <= first <= 8 and @typed == first
+    [first, second] => 1 <= first <= 8 and @typed == 10 * first + second
+    else => false
+  }
+
+pub fn Receiver.new() -> Receiver {
+  claim result.dialed is none and result.digits == [] and result.screen() is none
+
+  Receiver {}
+}
 
 pub fn Receiver.screen(self) -> read Sheet? {
   // What's shown is every row of one edition of one page.
@@ -50,18 +62,52 @@ pub fn Receiver.screen(self) -> read Sheet? {
   @slots[try @shown]
 }
 
+// A third digit asks for the page that the three spell, and a link key for the page that it has in
+// the links on the screen.
+pub spec fn Receiver.asked_for(self, key: Key) -> Int? {
+  match key {
+    :digit(third) => {
+      [first, second] = @digits else return none
+      100 * first + 10 * second + third
+    }
+    :link(link) => {
+      sheet = try @screen()
+      Int(try packet.read_link(sheet.packets[packet.links_row].bytes, link))
+    }
+    :reveal_key => none
+  }
+}
+
+// A leading 0 or 9 is ignored. A third digit or any other key ends the number.
+spec fn digits_after(digits: [Digit], key: Key) -> List<Digit> {
+  :digit(digit) = key else return []
+  if digits.size == 2 or (digits.size == 0 and digit is 0 | 9) { [] } else { digits + [digit] }
+}
+
 // Until the dialed page arrives, the old one stays on the screen.
 pub fn Receiver.press(edit self, key: Key) -> Response {
   // A key leaves the screen alone, or turns it to the page that it dialed.
   claim identical(@screen(), old @screen())
     or (result is :dialed(page) and @screen() is some(sheet) and sheet.stamp.page == page)
 
+  // `dialed` only changes to the page that the key asked for, and such a key always dials it.
+  claim (result is :dialed(_)) == ((old self).asked_for(key) is not none)
+  claim if (old self).asked_for(key) is some(page) {
+    result == :dialed(page) and @dialed == page
+  } else {
+    @dialed == old @dialed
+  }
+
+  claim @digits == digits_after(old @digits, key)
+
+  @digits = proof_only([])
   typed = replace(edit @typed, 0)
   match key {
     :digit(digit) => {
       number = typed * 10 + digit
       if PageNumber.of(number) is some(page) { return @dial(page) }
       if number != 9 { @typed = number }  // No page begins with 9, and a leading 0 adds nothing.
+      @digits = proof_only(digits_after(old @digits, key))
       :none_yet
     }
     :link(link) => {
@@ -79,7 +125,7 @@ pub fn Receiver.press(edit self, key: Key) -> Response {
 // Takes in a packet, and returns true if that put a new page or edition on the screen.
 pub fn Receiver.hear(edit self, heard: Packet) -> Bool {
   claim never allocates
-  claim @dialed == old @dialed
+  claim @dialed == old @dialed and @digits == old @digits
 
   // The page being read stays exactly as it is, unless it gives way to the page that the viewer
   // dialed, or to another edition of itself.
