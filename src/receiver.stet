@@ -38,6 +38,22 @@ pub type Receiver {
   // Arriving rows go to an unfinished page, so never to the one on the screen.
   claim if @catching is some(slot) { @slots[slot] is some(sheet) and not sheet.is_complete() }
 
+  // A page is only held twice while a later edition of it is arriving.
+  claim every a in 0..room {
+    every b in 0..room {
+      if a != b
+          and @slots[a] is some(one)
+          and @slots[b] is some(other)
+          and one.stamp.page == other.stamp.page {
+        (a == @catching and one.stamp.edition > other.stamp.edition) or b == @catching
+      }
+    }
+  }
+
+  claim every slot in 0..room {
+    if @slots[slot] is some(sheet) and slot != @catching { sheet.is_complete() }
+  }
+
   claim match @digits {
     [] => @typed == 0
     [first] => 1 <= first <= 8 and @typed == first
@@ -86,9 +102,11 @@ spec fn digits_after(digits: [Digit], key: Key) -> List<Digit> {
 
 // Until the dialed page arrives, the old one stays on the screen.
 pub fn Receiver.press(edit self, key: Key) -> Response {
-  // A key leaves the screen alone, or turns it to the page that it dialed.
+  // A key leaves the screen alone, or turns it to another page, which is the one that it dialed.
   claim identical(@screen(), old @screen())
-    or (result is :dialed(page) and @screen() is some(sheet) and sheet.stamp.page == page)
+    or (result is :dialed(page)
+      and @screen()?.stamp.page == page
+      and (old @screen())?.stamp.page != page)
 
   // `dialed` only changes to the page that the key asked for, and such a key always dials it.
   claim (result is :dialed(_)) == ((old self).asked_for(key) is not none)
@@ -128,12 +146,15 @@ pub fn Receiver.hear(edit self, heard: Packet) -> Bool {
   claim @dialed == old @dialed and @digits == old @digits
 
   // The page being read stays exactly as it is, unless it gives way to the page that the viewer
-  // dialed, or to another edition of itself.
+  // dialed, or to a later edition of itself.
   claim if not result { identical(@screen(), old @screen()) }
   claim if result {
     @screen() is some(now)
-      and (now.stamp.page == old @dialed
-        or (old @screen() is some(before) and now.stamp.page == before.stamp.page))
+      and if old @screen() is some(before) and before.stamp.page == now.stamp.page {
+        now.stamp.edition > before.stamp.edition
+      } else {
+        now.stamp.page == old @dialed
+      }
   }
 
   if heard.row == header_row {
@@ -147,7 +168,19 @@ pub fn Receiver.hear(edit self, heard: Packet) -> Bool {
   if not sheet.is_complete() { return false }
   page = sheet.stamp.page
   @catching = none
-  @finish(slot, page)
+
+  is_shown = page == @dialed or (@shown is some(shown) and @slots[shown]?.stamp.page == page)
+  if is_shown {
+    @shown = slot
+    @is_revealed = false
+  }
+
+  // The edition before is only let go now, so that there's always a whole one to read.
+  for other in 0..room {
+    if other != slot and @slots[other]?.stamp.page == page { @slots[other] = none }
+  }
+
+  is_shown
 }
 
 pub fn Receiver.is_catching(self) -> Bool { @catching is not none }
@@ -191,29 +224,11 @@ fn Receiver.hear_header(edit self, header: Packet) {
   @catching = slot
 }
 
-fn Receiver.finish(edit self, finished: Slot, page: PageNumber) -> Bool {
-  proved require @catching is none
-  proved require @slots[finished] is some(sheet)
-    and sheet.is_complete()
-    and sheet.stamp.page == page
-
-  is_shown = page == @dialed or page == @screen()?.stamp.page
-  if is_shown {
-    @shown = finished
-    @is_revealed = false
-  }
-
-  // The edition before is only let go now, so that there's always a whole one to read.
-  for slot in 0..room {
-    if slot != finished and @slots[slot]?.stamp.page == page { @slots[slot] = none }
-  }
-
-  is_shown
-}
-
 fn Receiver.slot_with(self, page: PageNumber) -> Slot? {
   claim if result is some(slot) {
     @slots[slot] is some(sheet) and sheet.stamp.page == page and sheet.is_complete()
+  } else {
+    every slot in 0..room { slot == @catching or @slots[slot]?.stamp.page != page }
   }
 
   for slot in 0..room {
