@@ -31,6 +31,7 @@ pub type Receiver {
   typed: Typed = 0,
   digits: ProofOnly<List<Digit>> = proof_only([]),  // The keys that `typed` stands for.
   last_link: Link? = none,
+  pub readonly history: ProofOnly<List<Packet>> = proof_only([]),  // All that it has heard.
 }
   // The screen only ever has a whole page on it.
   claim if @shown is some(slot) { @slots[slot] is some(sheet) and sheet.is_complete() }
@@ -54,6 +55,12 @@ pub type Receiver {
     if @slots[slot] is some(sheet) and slot != @catching { sheet.is_complete() }
   }
 
+  claim every slot in 0..room {
+    if @slots[slot] is some(sheet) {
+      every row in 0..sheet.filled { @history.has(sheet.packets[row]) }
+    }
+  }
+
   claim match @digits {
     [] => @typed == 0
     [first] => 1 <= first <= 8 and @typed == first
@@ -63,6 +70,7 @@ pub type Receiver {
 
 pub fn Receiver.new() -> Receiver {
   claim result.dialed is none and result.digits == [] and result.screen() is none
+  claim result.history == []
 
   Receiver {}
 }
@@ -73,6 +81,11 @@ pub fn Receiver.screen(self) -> read Sheet? {
     every row in 0..packet.packets_per_page {
       sheet.packets[row].stamp == sheet.stamp and sheet.packets[row].row == row
     }
+  }
+
+  // Each of those rows was heard, byte for byte.
+  claim if result is some(sheet) {
+    every row in 0..packet.packets_per_page { @history.has(sheet.packets[row]) }
   }
 
   @slots[try @shown]
@@ -116,7 +129,7 @@ pub fn Receiver.press(edit self, key: Key) -> Response {
     @dialed == old @dialed
   }
 
-  claim @digits == digits_after(old @digits, key)
+  claim @digits == digits_after(old @digits, key) and @history == old @history
 
   @digits = proof_only([])
   typed = replace(edit @typed, 0)
@@ -144,6 +157,7 @@ pub fn Receiver.press(edit self, key: Key) -> Response {
 pub fn Receiver.hear(edit self, heard: Packet) -> Bool {
   claim never allocates
   claim @dialed == old @dialed and @digits == old @digits
+  claim @history == old @history + [heard]
 
   // The page being read stays exactly as it is, unless it gives way to the page that the viewer
   // dialed, or to a later edition of itself.
@@ -157,6 +171,7 @@ pub fn Receiver.hear(edit self, heard: Packet) -> Bool {
       }
   }
 
+  @history = proof_only(@history + [heard])
   if heard.row == header_row {
     @hear_header(heard)
     return false
@@ -208,6 +223,8 @@ fn Receiver.dial(edit self, page: PageNumber) -> Response {
 }
 
 fn Receiver.hear_header(edit self, header: Packet) {
+  proved require @history.has(header)
+
   // A page that's still unfinished has lost a row.
   if @catching.take() is some(slot) { @slots[slot] = none }
 
