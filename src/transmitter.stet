@@ -25,6 +25,13 @@ pub type Transmitter {
   claim every page in 0..@magazine.pages.size { @order.has(page) }
   claim every page in @order { page < @magazine.pages.size }
 
+  // A page is never sent less often than a less popular one.
+  claim every a, one in @magazine.pages {
+    every b, other in @magazine.pages {
+      if one.popularity > other.popularity { @order.count_of(a) >= @order.count_of(b) }
+    }
+  }
+
 // A page's position in the magazine, and its turns in one loop, from first to last.
 data Turns { page: Size, in_loop: List<Size> }
 
@@ -34,6 +41,7 @@ pub fn Transmitter.new(
   rows_per_frame: RowsPerFrame,
 ) -> Transmitter {
   claim identical(result.magazine, old magazine)
+  claim result.order == schedule.plan(result.magazine.pages.map(page => page.popularity), spare)
 
   order = schedule.plan(magazine.pages.map(page => page.popularity), spare)
   var turns = Map<PageNumber, Turns>()
