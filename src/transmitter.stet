@@ -18,7 +18,7 @@ pub type Tick = Size
 pub type Transmitter {
   pub readonly magazine: Magazine,
   pub readonly order: List<Size>,  // The position in the magazine of each turn's page.
-  rows_per_frame: RowsPerFrame,
+  pub readonly rows_per_frame: RowsPerFrame,
   turns: Map<PageNumber, Turns>,
 }
   // The loop has every page of the magazine in it.
@@ -40,7 +40,7 @@ pub fn Transmitter.new(
   spare: schedule.Spare,
   rows_per_frame: RowsPerFrame,
 ) -> Transmitter {
-  claim identical(result.magazine, old magazine)
+  claim identical(result.magazine, old magazine) and result.rows_per_frame == rows_per_frame
   claim result.order == schedule.plan(result.magazine.pages.map(page => page.popularity), spare)
 
   order = schedule.plan(magazine.pages.map(page => page.popularity), spare)
@@ -52,10 +52,28 @@ pub fn Transmitter.new(
   Transmitter { magazine, order, rows_per_frame, turns }
 }
 
-pub fn Transmitter.time_of(self, tick: Tick) -> Time { tick / @rows_per_frame * frame_time }
+pub fn Transmitter.time_of(self, tick: Tick) -> Time {
+  claim result == @sent_at(tick)
+
+  tick / @rows_per_frame * frame_time
+}
 
 // Returns the first tick at this time or after it.
-pub fn Transmitter.tick_at(self, time: Time) -> Tick { time.ceil_div(frame_time) * @rows_per_frame }
+pub fn Transmitter.tick_at(self, time: Time) -> Tick {
+  claim every tick: Tick { (tick >= result) == (@sent_at(tick) >= time) }
+
+  time.ceil_div(frame_time) * @rows_per_frame
+}
+
+// When a packet goes out, in hundredths of a second.
+pub spec fn Transmitter.sent_at(self, tick: Int) -> Int { tick / @rows_per_frame * 4 }
+
+// Wherever a twenty-fifth of a second starts, it has exactly the set number of packets.
+pub proof fn rows_fit_between_frames(air: Transmitter, start: Time, tick: Tick) {
+  spec first = start.ceil_div(4) * air.rows_per_frame
+  claim (start <= air.sent_at(tick) < start + 100 / 25)
+    == (first <= tick < first + air.rows_per_frame)
+}
 
 pub fn Transmitter.has_page(self, number: PageNumber) -> Bool { @turns.has(number) }
 
