@@ -32,8 +32,24 @@ pub type Transmitter {
     }
   }
 
+  claim is_index(@turns, @magazine.pages, @order)
+
 // A page's position in the magazine, and its turns in one loop, from first to last.
 data Turns { page: Size, in_loop: List<Size> }
+
+// True if `index` lists each of these turns under its page's number, in order, and nothing else.
+spec fn is_index(index: Map<PageNumber, Turns>, pages: [Page], order: [Size]) -> Bool {
+  (every number, turns in index {
+    turns.page < pages.size
+      and pages[turns.page].number == number
+      and turns.in_loop.size > 0
+      and (every turn in turns.in_loop { turn < order.size and order[turn] == turns.page })
+      and every i in 1..turns.in_loop.size { turns.in_loop[i - 1] < turns.in_loop[i] }
+  })
+    and every turn, page in order {
+      page < pages.size and index.get(pages[page].number) is some(turns) and turns.in_loop.has(turn)
+    }
+}
 
 pub fn Transmitter.new(
   take magazine: Magazine,
@@ -46,6 +62,8 @@ pub fn Transmitter.new(
   order = schedule.plan(magazine.pages.map(page => page.popularity), spare)
   var turns = Map<PageNumber, Turns>()
   for turn, page in order {
+    invariant is_index(turns, magazine.pages, order[..turn])
+
     turns.get_or_insert(magazine.pages[page].number, Turns { page, in_loop: [] }).in_loop.push(turn)
   }
 
@@ -75,7 +93,11 @@ pub proof fn rows_fit_between_frames(air: Transmitter, start: Time, tick: Tick) 
     == (first <= tick < first + air.rows_per_frame)
 }
 
-pub fn Transmitter.has_page(self, number: PageNumber) -> Bool { @turns.has(number) }
+pub fn Transmitter.has_page(self, number: PageNumber) -> Bool {
+  claim result == @magazine.pages.any(page => page.number == number)
+
+  @turns.has(number)
+}
 
 // Returns which turns of the loop send a page, from first to last.
 pub fn Transmitter.turns_of(self, number: PageNumber) -> [Size] {
@@ -102,6 +124,11 @@ pub fn Transmitter.duration_of(self, turns: Size) -> Time {
 // The page whose turn this tick is in.
 pub spec fn Transmitter.page_at(self, tick: Int) -> Page {
   @magazine.pages[@order[tick / packets_per_page % @order.size]]
+}
+
+// True if this page's header goes out at this tick.
+pub spec fn Transmitter.starts_page(self, number: PageNumber, tick: Int) -> Bool {
+  tick >= 0 and tick % packets_per_page == 0 and @page_at(tick).number == number
 }
 
 // True if the packet has what the magazine has for its page, edition and row. Up and down lead to
@@ -156,6 +183,15 @@ pub fn Transmitter.packet_at(self, tick: Tick) -> Packet {
 // Returns the first tick, from `from` on, that has the header of this page in a later edition than
 // `held`. Returns none if that never comes.
 pub fn Transmitter.next_header(self, number: PageNumber, held: Size?, from: Tick) -> Tick? {
+  claim if result is some(tick) { tick >= from }
+
+  // For a page that isn't held, no header is passed over.
+  claim if held is none {
+    every tick: Tick {
+      if tick >= from and @starts_page(number, tick) { result is some(first) and first <= tick }
+    }
+  }
+
   turns = try @turns.get(number)
   var earliest = from
   if held is some(edition) {
