@@ -2,6 +2,8 @@
 //
 // Packets are numbered from 0 by ticks, and every turn takes the same number of them. So what's on
 // the air at any tick can be worked out directly, without running through the ticks before it.
+part proofs/transmitter
+
 import ./codes { Color, Row }
 import ./magazine { Magazine, Page, Time }
 import ./packet { Link, Packet, PageNumber, Stamp, header_row, links_row, packets_per_page }
@@ -109,11 +111,44 @@ pub fn Transmitter.turns_of(self, number: PageNumber) -> [Size] {
 // after its header, at the start of its longest gap.
 pub fn Transmitter.wait_limit(self, number: PageNumber) -> Time {
   require @has_page(number)
+  claim result <= @loop_and_turn()
+  claim every since: Time {
+    every tick: Tick {
+      if @sent_at(tick) - since > result { @has_gone_by(number, since, tick) }
+    }
+  }
 
   turns = @turns_of(number)
   var gap = turns[0] + @order.size - turns[turns.size - 1]
   for i in 1..turns.size { gap = max(gap, turns[i] - turns[i - 1]) }
+  prove every since: Time {
+    every tick: Tick {
+      if @sent_at(tick) - since > @time_for(gap + 1) { @has_gone_by(number, since, tick) }
+    }
+  } by {
+    comes_within_gap(self, number, gap, since, tick)
+  }
+
   @duration_of(gap + 1)
+}
+
+// True if a whole turn of this page started at `since` or later, and was over before this tick.
+pub spec fn Transmitter.has_gone_by(self, number: PageNumber, since: Int, tick: Int) -> Bool {
+  any start in 0..tick - links_row { @starts_page(number, start) and @sent_at(start) >= since }
+}
+
+// One loop and one turn, rounded up to whole frames.
+pub spec fn Transmitter.loop_and_turn(self) -> Int { @time_for(@order.size + 1) }
+
+spec fn Transmitter.time_for(self, turns: Int) -> Int { (25 * turns).ceil_div(@rows_per_frame) * 4 }
+
+// From any moment on, a loop and a turn is long enough for any page of the magazine to go by.
+pub proof fn every_page_goes_by(air: Transmitter, number: PageNumber, since: Time, tick: Int) {
+  require air.magazine.pages.any(page => page.number == number)
+  require air.sent_at(tick) - since > air.loop_and_turn()
+  claim air.has_gone_by(number, since, tick)
+
+  comes_within_gap(air, number, air.order.size, since, tick)
 }
 
 // This is rounded up to whole frames.
