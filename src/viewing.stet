@@ -22,11 +22,18 @@ data Wait { page: PageNumber, since: Time }
 
 type Session { set: Receiver = Receiver(), wait: Wait? = none, tick: Tick = 0 }
 
+// True if the receiver has heard nothing but this magazine.
+spec fn Session.is_tuned_to(self, air: Transmitter) -> Bool {
+  every heard in @set.history { transmitter.is_from(air.magazine, heard) }
+}
+
 // The presses are in order of time. The receiver stays on after the last of them, until there's
 // nothing left that it would catch. `notice` is given each event, and the receiver just after it.
 pub fn watch<E>(air: Transmitter, presses: [Press], notice: fn(Time, Event, Receiver) fails E) {
   var session = Session {}
   for press in presses {
+    invariant session.is_tuned_to(air)
+
     // A press comes before any rows that are sent at the same instant.
     session.listen(air, until: air.tick_at(press.time), notice)
     session.press(air, press, notice)
@@ -41,7 +48,12 @@ fn Session.listen<E>(
   until: Tick,
   notice: fn(Time, Event, Receiver) fails E,
 ) {
+  proved require @is_tuned_to(air)
+  claim @is_tuned_to(air)
+
   while @tick < until {
+    invariant @is_tuned_to(air)
+
     if not @set.is_catching() { @tick = @next_wanted(air, until) }
     if @tick < until { @hear_next(air, notice) }
   }
@@ -57,6 +69,9 @@ fn Session.next_wanted(self, air: Transmitter, until: Tick) -> Tick {
 }
 
 fn Session.hear_next<E>(edit self, air: Transmitter, notice: fn(Time, Event, Receiver) fails E) {
+  proved require @is_tuned_to(air)
+  claim @is_tuned_to(air)
+
   tick = @tick
   @tick += 1
   heard = air.packet_at(tick)
@@ -64,10 +79,10 @@ fn Session.hear_next<E>(edit self, air: Transmitter, notice: fn(Time, Event, Rec
 
   now = air.time_of(tick)
   if @wait is some(wait) and @is_showing(wait.page) {
-    notice(now, :arrived(wait.page, now - wait.since), @set)
+    @tell(air, now, :arrived(wait.page, now - wait.since), notice)
     @wait = none
   } else {
-    notice(now, :updated(heard.stamp), @set)
+    @tell(air, now, :updated(heard.stamp), notice)
   }
 }
 
@@ -77,24 +92,47 @@ fn Session.press<E>(
   press: Press,
   notice: fn(Time, Event, Receiver) fails E,
 ) {
+  proved require @is_tuned_to(air)
+  claim @is_tuned_to(air)
+
   now = press.time
   match @set.press(press.key) {
     :none_yet => {}
-    :no_link(link) => notice(now, :no_link(link), @set)
-    :toggled_reveal => if @set.screen() is not none { notice(now, :toggled_reveal, @set) }
+    :no_link(link) => @tell(air, now, :no_link(link), notice)
+    :toggled_reveal => if @set.screen() is not none { @tell(air, now, :toggled_reveal, notice) }
     :dialed(page) => {
       if @wait?.page == page { return }  // Dialing it again doesn't restart the wait.
-      if @wait.take() is some(wait) { notice(now, :gave_up(wait.page, now - wait.since), @set) }
+      if @wait.take() is some(wait) {
+        @tell(air, now, :gave_up(wait.page, now - wait.since), notice)
+      }
 
       if @is_showing(page) {
-        notice(now, :ready(page), @set)
+        @tell(air, now, :ready(page), notice)
       } else if air.has_page(page) {
         @wait = Wait { page, since: now }
       } else {
-        notice(now, :missing(page), @set)
+        @tell(air, now, :missing(page), notice)
       }
     }
   }
+}
+
+// Every event leaves through here, so this is where to say what's true of them all.
+fn Session.tell<E>(
+  self,
+  air: Transmitter,
+  time: Time,
+  event: Event,
+  notice: fn(Time, Event, Receiver) fails E,
+) {
+  // The screen has the text and the links of one edition in the magazine, each row in its place.
+  proved require if @set.screen() is some(sheet) {
+    every row, shown in sheet.packets {
+      shown.row == row and shown.stamp == sheet.stamp and transmitter.is_from(air.magazine, shown)
+    }
+  }
+
+  notice(time, event, @set)
 }
 
 fn Session.is_showing(self, page: PageNumber) -> Bool { @set.screen()?.stamp.page == page }
