@@ -6,6 +6,9 @@ import ./schedule { Popularity }
 // Hundredths of a second since the station went on the air.
 pub type Time = Size
 
+// This is over 30,000 years. It keeps the count of packets well within a Size.
+pub const max_seconds = 1_000_000_000_000
+
 pub const body_rows = screen_rows - 1
 
 pub data Edition { from: Time, body: [Row; body_rows], links: Row }

@@ -55,6 +55,13 @@ pub type Receiver {
     if @slots[slot] is some(sheet) and slot != @catching { sheet.is_complete() }
   }
 
+  // The dialed page is on the screen as soon as it's whole.
+  claim every slot in 0..room {
+    if @slots[slot] is some(sheet) and slot != @catching and sheet.stamp.page == @dialed {
+      slot == @shown
+    }
+  }
+
   claim every slot in 0..room {
     if @slots[slot] is some(sheet) {
       every row in 0..sheet.filled { @history.has(sheet.packets[row]) }
@@ -90,6 +97,14 @@ pub fn Receiver.screen(self) -> read Sheet? {
 
   @slots[try @shown]
 }
+
+// The page that has been dialed, until it's on the screen.
+pub spec fn Receiver.awaited(self) -> PageNumber? {
+  if @shown is some(slot) and @slots[slot]?.stamp.page == @dialed { none } else { @dialed }
+}
+
+// The page that's being assembled.
+pub spec fn Receiver.incoming(self) -> Sheet? { @slots[try @catching] }
 
 // A third digit asks for the page that the three spell, and a link key for the page that it has in
 // the links on the screen.
@@ -130,6 +145,7 @@ pub fn Receiver.press(edit self, key: Key) -> Response {
   }
 
   claim @digits == digits_after(old @digits, key) and @history == old @history
+  claim identical(@incoming(), old @incoming())
 
   @digits = proof_only([])
   typed = replace(edit @typed, 0)
@@ -170,6 +186,30 @@ pub fn Receiver.hear(edit self, heard: Packet) -> Bool {
         now.stamp.page == old @dialed
       }
   }
+
+  // The dialed page is always caught, and is shown with its last row.
+  claim if heard.row == header_row and heard.stamp.page == old @awaited() {
+    @incoming() is some(sheet) and sheet.stamp == heard.stamp and sheet.filled == 1
+  }
+
+  claim if old @incoming() is some(before)
+      and heard.stamp == before.stamp
+      and heard.row == before.filled {
+    if heard.row < packet.links_row {
+      not result
+        and @incoming() is some(sheet)
+        and sheet.stamp == heard.stamp
+        and sheet.filled == heard.row + 1
+    } else {
+      result or heard.stamp.page != @dialed
+    }
+  }
+
+  claim if result {
+    heard.row == packet.links_row and @screen()?.stamp == heard.stamp
+  }
+
+  claim if result and heard.stamp.page != @dialed { @awaited() == old @awaited() }
 
   @history = proof_only(@history + [heard])
   if heard.row == header_row {
@@ -213,12 +253,12 @@ pub fn Receiver.each_interest(self, visit: fn(PageNumber, Size?)) {
 }
 
 fn Receiver.dial(edit self, page: PageNumber) -> Response {
-  @dialed = page
   if @slot_with(page) is some(slot) {
     @shown = slot
     @is_revealed = false
   }
 
+  @dialed = page
   :dialed(page)
 }
 
@@ -264,6 +304,8 @@ fn Receiver.edition_held(self, page: PageNumber) -> Size? {
 // The dialed page comes first. The rest are guesses at the next key: the same one as last time,
 // and then the links of the page on the screen in order.
 fn Receiver.wishes(self) -> Wishes {
+  claim if @awaited() is some(page) { result[0] == page }
+
   var wishes: Wishes = [none; room - 1]
   sheet = @screen() else {
     wishes[0] = @dialed

@@ -1,7 +1,7 @@
 // Reads a station's script: its pages, their editions, and its viewers' presses. README.md
 // describes the format.
 import ./codes
-import ./magazine { Edition, Magazine, Page, Time, body_rows, max_name_size }
+import ./magazine { Edition, Magazine, Page, Time, body_rows, max_name_size, max_seconds }
 import ./markup
 import ./packet { Link, PageNumber }
 import ./receiver { Key }
@@ -13,9 +13,6 @@ pub data Script { magazine: Magazine, viewers: List<Viewer> }
 
 // A mistake in the script as a whole has no line.
 pub data Mistake { line: Size?, message: Text }
-
-// This is over 30,000 years. It keeps the count of packets well within a Size.
-const max_seconds = 1_000_000_000_000
 
 table Problem      | message: Str {
   not_utf8         | "the line isn't UTF-8"

@@ -166,6 +166,17 @@ pub spec fn Transmitter.starts_page(self, number: PageNumber, tick: Int) -> Bool
   tick >= 0 and tick % packets_per_page == 0 and @page_at(tick).number == number
 }
 
+// True if this is the page of the turn that begins at `start`, in the latest edition that had been
+// published by then.
+pub spec fn Transmitter.is_stamp_of_turn(self, start: Int, stamp: Stamp) -> Bool {
+  page = @page_at(start)
+  stamp.page == page.number
+    and stamp.edition < page.editions.size
+    and every i, edition in page.editions {
+      (edition.from <= @sent_at(start)) == (i <= stamp.edition)
+    }
+}
+
 // True if the packet has what the magazine has for its page, edition and row. Up and down lead to
 // the pages on either side. This doesn't say what's in a header.
 pub spec fn is_from(magazine: Magazine, sent: Packet) -> Bool {
@@ -187,14 +198,11 @@ pub spec fn is_from(magazine: Magazine, sent: Packet) -> Bool {
 }
 
 pub fn Transmitter.packet_at(self, tick: Tick) -> Packet {
-  // Each turn sends every row of the page that the loop has there.
+  // Each turn sends every row, in order.
   claim result.row == tick % packets_per_page
-  claim result.stamp.page == @page_at(tick).number
 
-  // The whole turn is the latest edition that had been published when it started.
-  claim every i, edition in @page_at(tick).editions {
-    (edition.from <= @time_of(tick - result.row)) == (i <= result.stamp.edition)
-  }
+  // The whole turn is one edition of the page that the loop has there.
+  claim @is_stamp_of_turn(tick - result.row, result.stamp)
 
   // Its text and its links come from the edition that it's stamped with.
   claim is_from(@magazine, result)

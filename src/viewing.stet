@@ -2,7 +2,7 @@
 //
 // Nearly every packet is one that the receiver ignores, so this skips straight to the next header
 // that it wants. The cost follows the number of pages caught, and not the hours on the air.
-import ./magazine { Time }
+import ./magazine { Time, max_seconds }
 import ./packet { Link, PageNumber, Stamp }
 import ./receiver { Key, Receiver }
 import ./transmitter { Tick, Transmitter }
@@ -27,12 +27,33 @@ spec fn Session.is_tuned_to(self, air: Transmitter) -> Bool {
   every heard in @set.history { transmitter.is_from(air.magazine, heard) }
 }
 
-// The presses are in order of time. The receiver stays on after the last of them, until there's
-// nothing left that it would catch. `notice` is given each event, and the receiver just after it.
+// True if there's a wait exactly when a page of the magazine is dialed and isn't on the screen, and
+// the only turn of that page that has started since is the one that's being caught.
+spec fn Session.is_on_time(self, air: Transmitter) -> Bool {
+  wait = @wait else return not air.magazine.pages.any(page => page.number == @set.awaited())
+  wait.page == @set.awaited()
+    and air.magazine.pages.any(page => page.number == wait.page)
+    and wait.since <= air.sent_at(@tick)
+    and every start in 0..@tick {
+      if air.starts_page(wait.page, start) and air.sent_at(start) >= wait.since {
+        @set.incoming() is some(sheet)
+          and air.is_stamp_of_turn(start, sheet.stamp)
+          and sheet.filled == @tick - start
+      }
+    }
+}
+
+// The receiver stays on after the last press, until there's nothing left that it would catch.
+// `notice` is given each event, and the receiver just after it.
 pub fn watch<E>(air: Transmitter, presses: [Press], notice: fn(Time, Event, Receiver) fails E) {
+  require every i in 1..presses.size { presses[i - 1].time <= presses[i].time }
+  require every press in presses { press.time < 100 * max_seconds }
+
   var session = Session {}
-  for press in presses {
-    invariant session.is_tuned_to(air)
+  for i, press in presses {
+    invariant session.is_tuned_to(air) and session.is_on_time(air)
+    invariant session.tick == 0 or (i > 0 and air.sent_at(session.tick - 1) < presses[i - 1].time)
+    invariant if session.wait is some(wait) { wait.since < 100 * max_seconds }
 
     // A press comes before any rows that are sent at the same instant.
     session.listen(air, until: air.tick_at(press.time), notice)
@@ -40,6 +61,17 @@ pub fn watch<E>(air: Transmitter, presses: [Press], notice: fn(Time, Event, Rece
   }
 
   session.listen(air, until: Size.largest(), notice)
+
+  proof if session.wait is some(wait) {
+    transmitter.every_page_goes_by(air, wait.page, wait.since, session.tick)
+  }
+
+  // Nobody is left waiting.
+  holds(proof_only(session.wait is none))
+}
+
+fn holds(fact: ProofOnly<Bool>) {
+  proved require fact
 }
 
 fn Session.listen<E>(
@@ -48,11 +80,13 @@ fn Session.listen<E>(
   until: Tick,
   notice: fn(Time, Event, Receiver) fails E,
 ) {
-  proved require @is_tuned_to(air)
-  claim @is_tuned_to(air)
+  proved require @is_tuned_to(air) and @is_on_time(air) and @tick <= until
+  claim if succeeds { @is_tuned_to(air) and @is_on_time(air) and @tick == until }
+  claim @wait is none or @wait == old @wait
 
   while @tick < until {
-    invariant @is_tuned_to(air)
+    invariant @is_tuned_to(air) and @is_on_time(air) and @tick <= until
+    invariant @wait is none or @wait == old @wait
 
     if not @set.is_catching() { @tick = @next_wanted(air, until) }
     if @tick < until { @hear_next(air, notice) }
@@ -60,17 +94,33 @@ fn Session.listen<E>(
 }
 
 fn Session.next_wanted(self, air: Transmitter, until: Tick) -> Tick {
+  proved require @tick <= until and @set.incoming() is none
+  claim @tick <= result <= until
+  claim if @set.awaited() is some(page) {
+    every tick in @tick..result { not air.starts_page(page, tick) }
+  }
+
   var soonest = until
+  spec var has_looked = false
   @set.each_interest((page, held) => {
+    invariant @tick <= soonest <= until
+    invariant if has_looked and @set.awaited() is some(awaited) {
+      every tick in @tick..soonest { not air.starts_page(awaited, tick) }
+    }
+
+    spec has_looked = has_looked or (page == @set.awaited() and held is none)
     if air.next_header(page, held, @tick) is some(tick) { soonest = min(soonest, tick) }
   })
 
+  prove has_looked or @set.awaited() is none
   soonest
 }
 
 fn Session.hear_next<E>(edit self, air: Transmitter, notice: fn(Time, Event, Receiver) fails E) {
-  proved require @is_tuned_to(air)
-  claim @is_tuned_to(air)
+  proved require @is_tuned_to(air) and @is_on_time(air)
+  claim if succeeds { @is_tuned_to(air) and @is_on_time(air) }
+  claim @tick == old @tick + 1
+  claim @wait is none or @wait == old @wait
 
   tick = @tick
   @tick += 1
@@ -92,8 +142,15 @@ fn Session.press<E>(
   press: Press,
   notice: fn(Time, Event, Receiver) fails E,
 ) {
-  proved require @is_tuned_to(air)
-  claim @is_tuned_to(air)
+  proved require @is_tuned_to(air) and @is_on_time(air)
+  proved require every tick: Tick { (tick >= @tick) == (air.sent_at(tick) >= press.time) }
+  claim if succeeds { @is_tuned_to(air) and @is_on_time(air) }
+  claim @tick == old @tick
+
+  // A wait runs from the press that first dialed its page.
+  claim if succeeds and @wait is some(wait) {
+    if wait.page == (old @wait)?.page { wait == old @wait } else { wait.since == press.time }
+  }
 
   now = press.time
   match @set.press(press.key) {
