@@ -145,8 +145,7 @@ spec fn Transmitter.time_for(self, turns: Int) -> Int { (25 * turns).ceil_div(@r
 // From any moment on, a loop and a turn is long enough for any page of the magazine to go by.
 pub proof fn every_page_goes_by(air: Transmitter, number: PageNumber, since: Time, tick: Int) {
   require air.magazine.pages.any(page => page.number == number)
-  require air.sent_at(tick) - since > air.loop_and_turn()
-  claim air.has_gone_by(number, since, tick)
+  claim air.sent_at(tick) - since <= air.loop_and_turn() or air.has_gone_by(number, since, tick)
 
   comes_within_gap(air, number, air.order.size, since, tick)
 }

@@ -49,6 +49,10 @@ pub fn watch<E>(air: Transmitter, presses: [Press], notice: fn(Time, Event, Rece
   require every i in 1..presses.size { presses[i - 1].time <= presses[i].time }
   require every press in presses { press.time < 100 * max_seconds }
 
+  // Every press is played, in order.
+  claim before Session.press(_, _, press, _) { press == presses[Session.press.calls.size] }
+  claim if succeeds { Session.press.calls.size == presses.size }
+
   var session = Session {}
   for i, press in presses {
     invariant session.is_tuned_to(air) and session.is_on_time(air)
@@ -122,12 +126,32 @@ fn Session.hear_next<E>(edit self, air: Transmitter, notice: fn(Time, Event, Rec
   claim @tick == old @tick + 1
   claim @wait is none or @wait == old @wait
 
+  // A change of screen is told once, with its packet's time. It's either the end of the wait, or a
+  // later edition of the page being read.
+  claim if succeeds {
+    Session.tell.calls.size == Int(@set.screen()?.stamp != (old @set).screen()?.stamp)
+  }
+
+  claim before Session.tell(_, _, time, event, _) {
+    time == air.sent_at(old @tick) and match event {
+      :arrived(page, waited) => waited <= air.wait_limit(page)
+      :updated(now) => (old @set).screen()?.stamp is some(before)
+        and now.page == before.page
+        and now.edition > before.edition
+      else => false
+    }
+  }
+
   tick = @tick
   @tick += 1
   heard = air.packet_at(tick)
   if not @set.hear(heard) { return }
 
   now = air.time_of(tick)
+  proof if old @wait is some(wait) {
+    transmitter.every_page_goes_by(air, wait.page, wait.since, tick)
+  }
+
   if @wait is some(wait) and @is_showing(wait.page) {
     @tell(air, now, :arrived(wait.page, now - wait.since), notice)
     @wait = none
@@ -152,6 +176,18 @@ fn Session.press<E>(
     if wait.page == (old @wait)?.page { wait == old @wait } else { wait.since == press.time }
   }
 
+  // A dial is answered at once, unless it starts or joins a wait. So is a wait that it ends.
+  claim before Session.tell(_, _, time, _, _) { time == press.time }
+  claim if succeeds and (old @set).asked_for(press.key) is some(page) {
+    @set.dialed == page
+      and (@wait?.page == page
+        or any Session.tell(_, _, _, event, _) returned _ { event is :ready(_) | :missing(_) })
+  }
+
+  claim if succeeds and old @wait is not none and @wait != old @wait {
+    any Session.tell(_, _, _, event, _) returned _ { event is :gave_up(_, _) }
+  }
+
   now = press.time
   match @set.press(press.key) {
     :none_yet => {}
@@ -159,8 +195,10 @@ fn Session.press<E>(
     :toggled_reveal => if @set.screen() is not none { @tell(air, now, :toggled_reveal, notice) }
     :dialed(page) => {
       if @wait?.page == page { return }  // Dialing it again doesn't restart the wait.
-      if @wait.take() is some(wait) {
+      if @wait is some(wait) {
+        proof transmitter.every_page_goes_by(air, wait.page, wait.since, @tick)
         @tell(air, now, :gave_up(wait.page, now - wait.since), notice)
+        @wait = none
       }
 
       if @is_showing(page) {
@@ -189,7 +227,38 @@ fn Session.tell<E>(
     }
   }
 
+  proved require @is_true(air, time, event)
+
   notice(time, event, @set)
+}
+
+spec fn Session.is_true(self, air: Transmitter, time: Time, event: Event) -> Bool {
+  showing = @set.screen()?.stamp
+  match event {
+    :ready(page) => @set.dialed == page and showing?.page == page
+    :arrived(page, waited) => showing?.page == page and @has_waited(air, time, page, waited)
+    :gave_up(page, waited) => @set.dialed != page and @has_waited(air, time, page, waited)
+    :missing(page) => @set.dialed == page and not air.magazine.pages.any(one => one.number == page)
+    :updated(stamp) => showing == stamp
+    :toggled_reveal => showing is not none
+    :no_link(link) => @set.asked_for(:link(link)) is none
+  }
+}
+
+// True if this is how long the wait has lasted, which is no more than a loop and a turn, and the
+// page hasn't gone by in an earlier frame of it.
+spec fn Session.has_waited(
+  self,
+  air: Transmitter,
+  time: Time,
+  page: PageNumber,
+  waited: Time,
+) -> Bool {
+  @wait is some(wait)
+    and wait.page == page
+    and waited == time - wait.since
+    and waited <= air.loop_and_turn()
+    and not air.has_gone_by(page, wait.since, time.ceil_div(4) * air.rows_per_frame)
 }
 
 fn Session.is_showing(self, page: PageNumber) -> Bool { @set.screen()?.stamp.page == page }

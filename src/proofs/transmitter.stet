@@ -4,9 +4,9 @@ part of transmitter
 proof fn comes_within_gap(air: Transmitter, number: PageNumber, gap: Int, since: Time, tick: Int) {
   require air.turns.get(number) is some(turns)
     and has_no_gap_over(turns.in_loop, air.order.size, gap)
-  require air.sent_at(tick) - since > air.time_for(gap + 1)
-  claim air.has_gone_by(number, since, tick)
+  claim air.sent_at(tick) - since <= air.time_for(gap + 1) or air.has_gone_by(number, since, tick)
 
+  if air.sent_at(tick) - since <= air.time_for(gap + 1) { return }
   turns = air.turns[number]
   size = air.order.size
   from = since.ceil_div(4) * air.rows_per_frame
