@@ -2,6 +2,7 @@
 //
 // A loop is a list of turns, and a turn sends one page. Every page has one turn, the spare turns
 // are shared out by popularity, and stride scheduling spreads each page's turns around the loop.
+part proofs/schedule
 
 pub type Popularity = Int where it >= 0
 
@@ -32,7 +33,28 @@ pub fn plan(popularity: [Popularity], spare: Spare) -> List<Size> {
     is_near_share(result.count_of(page) - 1, votes, popularity.sum(), spare)
   }
 
+  // A magazine has at most 800 pages.
+  claim if popularity.size <= 800 { is_spread(result) }
+
   spread(share(popularity, spare))
+}
+
+// True if each page comes around evenly, also from the end of one loop into the next. A gap may be
+// longer than an even one by a turn for each different number of turns that pages have.
+pub spec fn is_spread(order: [Size]) -> Bool {
+  every page in order {
+    comes_every(order, page, order.size / max(order.count_of(page), 1) + different_counts(order))
+  }
+}
+
+pub spec fn comes_every(order: [Size], page: Size, gap: Int) -> Bool {
+  every from in 0..order.size {
+    any turn in from..from + gap { order[turn % order.size] == page }
+  }
+}
+
+pub spec fn different_counts(order: [Size]) -> Int {
+  range_list(0, order.size).count(repeats => order.any(page => order.count_of(page) == repeats + 1))
 }
 
 // True if `repeats` is within one of `spare * votes / total`, worked out exactly.
@@ -86,12 +108,17 @@ fn spread(repeats: [Size]) -> List<Size> {
   claim every page in 0..repeats.size { result.count_of(page) == repeats[page] + 1 }
   claim every page in result { page < repeats.size }
   claim result.size == repeats.size + repeats.sum()
+  claim if result.size <= longest_loop { is_spread(result) }
 
   var turns = List<Turn>()
   for page in 0..repeats.size {
     invariant turns.size == page + repeats[..page].sum()
     invariant every turn in turns { turn.page < page }
     invariant every done in 0..page { count_for(turns, done) == repeats[done] + 1 }
+    invariant has_turns_of(turns, repeats, page)
+    invariant every mark in 0..loop_span + 1 {
+      count_before(turns, mark) == due_of_pages(repeats, page, mark)
+    }
 
     stride = loop_span / (repeats[page] + 1)
     var pass = first_pass(repeats, page, stride)
@@ -101,21 +128,34 @@ fn spread(repeats: [Size]) -> List<Size> {
       invariant every turn in turns { turn.page <= page }
       invariant every done in 0..page { count_for(turns, done) == repeats[done] + 1 }
       invariant count_for(turns, page) == added + 1
+      invariant pass == pass_of(repeats, page, added)
+      invariant has_turns_of(turns, repeats, page)
+      invariant every k in 0..added + 1 { has_turn(turns, page, pass_of(repeats, page, k)) }
+      invariant every mark in 0..loop_span + 1 {
+        count_before(turns, mark)
+          == due_of_pages(repeats, page, mark) + due_of_page(repeats, page, added + 1, mark)
+      }
 
       pass += stride
       turns.push(Turn { pass, page })
     }
   }
 
+  spec unsorted = turns
   turns.sort_by_int(turn => turn.pass)
-  turns.map(turn => turn.page)
+  prove every mark in 0..loop_span + 1 { count_before(turns, mark) == count_before(unsorted, mark) }
+  prove has_turns_of(turns, repeats, repeats.size)
+  order = turns.map(turn => turn.page)
+  prove every page in 0..repeats.size { order.count_of(page) == repeats[page] + 1 }
+  proof if order.size <= longest_loop { sorted_turns_are_spread(repeats, turns, order) }
+  order
 }
-
-spec fn count_for(turns: [Turn], page: Int) -> Int { turns.count(turn => turn.page == page) }
 
 // Pages with the same stride start at even steps along it. If they started together, all the
 // unpopular pages would go out in one clump, and hold up the popular ones.
 fn first_pass(repeats: [Size], page: Size, stride: Int) -> Int {
+  claim if stride == stride_for(repeats[page]) { result == pass_of(repeats, page, 0) }
+
   peers = repeats.count(other => other == repeats[page])
   earlier_peers = repeats[..page].count(other => other == repeats[page])
   stride * (2 * earlier_peers + 1) / (2 * peers)

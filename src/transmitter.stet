@@ -34,6 +34,9 @@ pub type Transmitter {
     }
   }
 
+  // A page's repeats are spread around the loop.
+  claim schedule.is_spread(@order)
+
   claim is_index(@turns, @magazine.pages, @order)
 
 // A page's position in the magazine, and its turns in one loop, from first to last.
@@ -61,6 +64,8 @@ pub fn Transmitter.new(
   claim identical(result.magazine, old magazine) and result.rows_per_frame == rows_per_frame
   claim result.order == schedule.plan(result.magazine.pages.map(page => page.popularity), spare)
 
+  prove every i, page in magazine.pages { page.number >= 100 + i }
+  prove magazine.pages.size <= 800
   order = schedule.plan(magazine.pages.map(page => page.popularity), spare)
   var turns = Map<PageNumber, Turns>()
   for turn, page in order {

@@ -145,6 +145,16 @@ fn Session.hear_next<E>(edit self, air: Transmitter, notice: fn(Time, Event, Rec
   tick = @tick
   @tick += 1
   heard = air.packet_at(tick)
+
+  // If the awaited page's turn has begun, this is the row that the receiver needs next.
+  prove every start in 0..tick {
+    if @wait is some(wait)
+        and air.starts_page(wait.page, start)
+        and air.sent_at(start) >= wait.since {
+      heard.row == tick - start and heard.stamp == @set.incoming()?.stamp
+    }
+  }
+
   if not @set.hear(heard) { return }
 
   now = air.time_of(tick)
