@@ -55,6 +55,7 @@ pub fn watch<E>(air: Transmitter, presses: [Press], notice: fn(Time, Event, Rece
 
   var session = Session {}
   for i, press in presses {
+    // Each step of a session needs these two, and keeps them.
     invariant session.is_tuned_to(air) and session.is_on_time(air)
     invariant session.tick == 0 or (i > 0 and air.sent_at(session.tick - 1) < presses[i - 1].time)
     invariant if session.wait is some(wait) { wait.since < 100 * max_seconds }
@@ -105,18 +106,10 @@ fn Session.next_wanted(self, air: Transmitter, until: Tick) -> Tick {
   }
 
   var soonest = until
-  spec var has_looked = false
   @set.each_interest((page, held) => {
-    invariant @tick <= soonest <= until
-    invariant if has_looked and @set.awaited() is some(awaited) {
-      every tick in @tick..soonest { not air.starts_page(awaited, tick) }
-    }
-
-    spec has_looked = has_looked or (page == @set.awaited() and held is none)
     if air.next_header(page, held, @tick) is some(tick) { soonest = min(soonest, tick) }
   })
 
-  prove has_looked or @set.awaited() is none
   soonest
 }
 

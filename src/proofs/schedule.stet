@@ -76,12 +76,6 @@ proof fn step_is_before(stride: Int, peers: Int, rank: Int, k: Int, mark: Int) {
   require stride > 0, 0 <= rank < peers, k >= 0, mark >= 0
   claim (stride * (2 * rank + 1) / (2 * peers) + k * stride < mark)
     == (k * peers + rank < steps_before(stride, peers, mark))
-
-  step = k * peers + rank
-  prove (stride * (2 * rank + 1) / (2 * peers) < mark - k * stride)
-    == (stride * (2 * rank + 1) < 2 * peers * (mark - k * stride))
-  prove (step < steps_before(stride, peers, mark))
-    == (2 * stride * (step + 1) <= 2 * peers * mark + stride - 1)
 }
 
 // Peers take their group's steps in rotation.
@@ -95,12 +89,9 @@ proof fn page_takes_its_steps(repeats: [Size], page: Int, turns: Int, mark: Int)
   claim due_of_page(repeats, page, turns, mark)
     == min(turns, steps / peers + Int(rank < steps % peers))
 
-  prove 0 <= rank < peers
   if turns == 0 { return }
   page_takes_its_steps(repeats, page, turns - 1, mark)
   step_is_before(stride_for(repeats[page]), peers, rank, turns - 1, mark)
-  prove ((turns - 1) * peers + rank < steps)
-    == (turns - 1 < steps / peers + Int(rank < steps % peers))
 }
 
 proof fn group_takes_all_steps(repeats: [Size], pages: Int, count: Size, mark: Int) {
@@ -138,14 +129,8 @@ proof fn group_keeps_pace(count: Size, peers: Int, mark: Int) {
   lost = loop_span - stride * (count + 1)
   prove 0 <= lost <= count and stride * rounding >= loop_span
   prove 2 * peers * mark - stride <= 2 * stride * steps <= 2 * peers * mark + stride
-  prove stride * (mark * turns) == peers * mark * loop_span - peers * mark * lost
-  prove 0 <= mark * lost <= stride * rounding * (count + 1)
-  prove 0 <= peers * mark * lost <= stride * (turns * rounding)
   error = steps * loop_span - mark * turns
-  prove stride * (-loop_span / 2) <= stride * error
   prove stride * error <= stride * (loop_span / 2 + turns * rounding)
-  prove -loop_span / 2 <= error <= loop_span / 2 + turns * rounding
-  prove mark * turns <= loop_span * turns
 }
 
 proof fn groups_keep_pace(repeats: [Size], limit: Int, mark: Int) {
@@ -156,21 +141,14 @@ proof fn groups_keep_pace(repeats: [Size], limit: Int, mark: Int) {
   spec slack = groups_under(repeats, limit) * (loop_span / 2)
   claim -slack <= ahead <= slack + turns * rounding
 
-  if limit == 0 {
-    prove every pages in 0..repeats.size + 1 { due_of_groups(repeats, pages, 0, mark) == 0 }
-    prove turns == 0
-    return
-  }
+  if limit == 0 { return }
 
   count = limit - 1
   peers = peers_with(repeats, count)
   groups_keep_pace(repeats, count, mark)
   group_adds_its_turns(repeats, count)
-  prove groups_under(repeats, limit) == groups_under(repeats, count) + Int(peers > 0)
   if peers > 0 {
     group_takes_all_steps(repeats, repeats.size, count, mark)
-    prove due_of_groups(repeats, repeats.size, limit, mark)
-      == due_of_groups(repeats, repeats.size, count, mark) + due_of_group(count, peers, mark)
     group_keeps_pace(count, peers, mark)
   } else {
     prove every pages in 0..repeats.size + 1 {
@@ -210,7 +188,6 @@ proof fn loop_keeps_pace(repeats: [Size], turns: [Turn], mark: Int) {
     due_of_groups(repeats, pages, turns.size, mark) == due_of_pages(repeats, pages, mark)
   }
 
-  prove turns_of_groups(repeats, turns.size) == turns.size
   groups_keep_pace(repeats, turns.size, mark)
 }
 
@@ -228,17 +205,11 @@ proof fn turn_keeps_pace(repeats: [Size], turns: [Turn], page: Int, k: Int) {
   claim -slack <= place * loop_span - pass * turns.size <= slack - loop_span / 2
 
   prove repeats[page] < turns.size
-  page_takes_its_steps(repeats, page, 0, 0)
   prove 0 <= pass_of(repeats, page, 0) < stride_for(repeats[page])
-  prove 0 <= pass < loop_span
   prove has_turn(turns, page, pass)
-  prove turns[place].pass == pass
-  prove every turn in turns[place..] { turn.pass >= pass }
   prove count_before(turns[place..], pass) == 0
   prove count_before(turns, pass) <= place
-  prove every turn in turns[..place + 1] { turn.pass < pass + 1 }
   prove count_before(turns[..place + 1], pass + 1) == place + 1
-  prove count_before(turns, pass + 1) > place
   loop_keeps_pace(repeats, turns, pass)
   loop_keeps_pace(repeats, turns, pass + 1)
 }
@@ -260,8 +231,6 @@ proof fn page_is_spread(repeats: [Size], turns: [Turn], order: [Size], page: Siz
   last = place_of(turns, page, pass_of(repeats, page, count))
   turn_keeps_pace(repeats, turns, page, 0)
   turn_keeps_pace(repeats, turns, page, count)
-  prove pass_of(repeats, page, count) == pass_of(repeats, page, 0) + count * stride
-  prove first + size - last <= gap
   if from > last {
     prove order[(first + size) % size] == page
   } else if from <= first {
@@ -270,9 +239,7 @@ proof fn page_is_spread(repeats: [Size], turns: [Turn], order: [Size], page: Siz
     k = turn_across(repeats, turns, page, count, from)
     turn_keeps_pace(repeats, turns, page, k - 1)
     turn_keeps_pace(repeats, turns, page, k)
-    prove pass_of(repeats, page, k) == pass_of(repeats, page, k - 1) + stride
     next = place_of(turns, page, pass_of(repeats, page, k))
-    prove next - place_of(turns, page, pass_of(repeats, page, k - 1)) <= gap
     prove order[next % size] == page
   }
 }
@@ -301,8 +268,6 @@ proof fn sorted_turns_are_spread(repeats: [Size], turns: [Turn], order: [Size]) 
 
   prove every count in 0..order.size {
     (peers_with(repeats, count) > 0) == order.any(page => order.count_of(page) == count + 1)
-  } by {
-    if repeats.find_where(other => other == count) is some(page) { prove order.has(page) }
   }
 
   prove different_counts(order) == groups_under(repeats, order.size)

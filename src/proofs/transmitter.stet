@@ -15,7 +15,6 @@ proof fn comes_within_gap(air: Transmitter, number: PageNumber, gap: Int, since:
   start = turn * packets_per_page
   prove air.starts_page(number, start)
   prove air.sent_at(start) >= since
-  prove start + links_row < tick
 }
 
 spec fn has_no_gap_over(in_loop: [Size], size: Int, gap: Int) -> Bool {
