@@ -94,6 +94,32 @@ test "a screen follows each change, and reveal shows what was concealed" with sc
   })
 }
 
+test "the longest name fills the header" with scenarios {
+  name = "ABCDEFGHIJKLMNOPQRSTUVWXYZ"
+  with_tool(() => {
+    output = run_command("--plain", input: "station {name}\npage 100\nviewer a\n0 100").stdout
+    expect output.contains("|P100 {name} 00:00:00|")
+  })
+}
+
+test "the summary adds up every wait, including those that were given up" with scenarios {
+  input = "page 100\npage 101\npage 102\nviewer Di\n0 102\n1.5 100\n1.6 101\n1.9 102"
+  expected = """
+    == Di ==
+    1.50s  gave up on 102 after 1.50s
+    1.60s  gave up on 100 after 0.10s
+    1.90s  gave up on 101 after 0.30s
+    2.96s  102 arrived after 1.06s
+
+    viewer  pages  ready  gave up  waited  longest
+    Di          1      0        3   2.96s    1.50s
+
+    """
+  with_tool(() => {
+    expect run_command("--show waits {slowly}", input: input) == CommandResult { stdout: expected }
+  })
+}
+
 test "screens are in color unless they're plain" with scenarios {
   with_tool(() => {
     expect run_command("in").stdout.contains("P100 \x1b[0;38;5;226;48;5;16mTV")

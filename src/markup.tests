@@ -23,6 +23,11 @@ test "mistakes in a row" {
   expect picture_margin(`{red}`) fails :no_block_color
 }
 
+test "blocks can follow any block color" {
+  color = each(Color.all)
+  expect to_bytes("\{{color.name}-blocks}█▌") == [0x10 + u8(Int(color)), 0x7f, 0x35]
+}
+
 test "three lines of pixels make a row of blocks" {
   var row = to_row(picture_margin(`{red-blocks}`))
   for line, pixels in ["##.#", "#  #", "#..##"] { draw_pixels(edit row, 1, line, pixels) }

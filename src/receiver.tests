@@ -150,6 +150,20 @@ test "the dialed page and a new edition each take the room of the least likely g
   expect set.pages_held() == [100, 101, 102, 107] and set.showing() == (100, 1)
 }
 
+test "a new edition of a page that isn't on the screen costs no other page its room" {
+  var set = reading(100, links: [101, 102, 103])
+  set.send_all()
+  set.send(101, edition: 1)
+  expect set.pages_held() == [100, 101, 102, 103]
+}
+
+test "a page that's cut short by a header gives its room back" {
+  var set = reading(100, links: [101])
+  set.send(101, to: 10)
+  set.send(107, to: 1)
+  expect set.pages_held() == [100] and not set.is_catching()
+}
+
 test "a page that's dialed while it's being caught ahead isn't started again" {
   var set = reading(100, links: [101])
   set.send(101, to: 10)

@@ -52,6 +52,10 @@ test "a held block keeps its look, and is forgotten when the mode or the height 
   expect glyphs([0x11, 0x1e, 0x23, 0x0c, 0x0d, 0x09])[3..] == [block, block, space]
 }
 
+test "a space among blocks is an empty block, and is held like any other" {
+  expect glyphs([0x11, 0x1e, 0x23, ' ', 0x12])[2..] == [:joined(3), :joined(0), :joined(0)]
+}
+
 test "concealed text is hidden until the next color, unless it's revealed" {
   expect glyphs([0x18, 'a', 0x02, 'b']) == [space, space, space, :letter('b')]
   expect cells([0x18, 'a'], is_revealed: true)[1].glyph == :letter('a')
@@ -70,6 +74,12 @@ test "double height stretches blocks over the next row, and carries the backgrou
 test "the header and the last row can't be double height" {
   at = each(0, 23)
   expect page_with([0x0d, 'a'], at) == page_with([' ', 'a'], at)
+}
+
+test "every other row can be double height" {
+  at = each(1..23)
+  lines = page_with([0x0d, 'a'], at)
+  expect lines[at][1].style.is_tall and lines[at + 1][0].glyph == space
 }
 
 test "any bytes make 24 lines, and reach no further than the next row" (row: Row, place: u8) {

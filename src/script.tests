@@ -42,6 +42,18 @@ test "a script with one of everything" {
     == [:digit(1), :digit(0), :digit(0), :link(:up), :reveal_key]
 }
 
+test "a picture's lines of pixels go from top to bottom" {
+  script = parse("page 100\npicture \{red-blocks}\n:#\n:..#\n:....#\n:#\n:..#")
+  expect script.magazine.pages[0].editions[0].body[..2]
+    == [row(`{red-blocks}🬀🬃🬏`), row(`{red-blocks}🬀🬃`)]
+}
+
+test "two lines of presses can have the same time" {
+  script = parse("page 100\nviewer a\n1 up\n1 down")
+  expect script.viewers[0].presses
+    == [Press { time: 100, key: :link(:up) }, Press { time: 100, key: :link(:down) }]
+}
+
 // The mistake is on the last line.
 fn expect_refused(lines: Str, problem: Problem) {
   text = "page 100\n{lines}"
@@ -57,6 +69,7 @@ test "mistakes in pages" {
   expect_refused("pages 101", :unknown_line)
   expect_refused("0 100", :unknown_line)
   expect_refused("station " + "x".repeat(27), :long_name)
+  expect_refused("station TV\n|row", :unknown_line)
   expect_refused("page", :bad_page_line)
   expect_refused("page 100 at 1 popularity 2", :bad_page_line)
   expect_refused("page 99", :bad_page_number)
