@@ -51,6 +51,7 @@ pub type Receiver {
     }
   }
 
+  // Only the page that's arriving is unfinished.
   claim every slot in 0..room {
     if @slots[slot] is some(sheet) and slot != @catching { sheet.is_complete() }
   }
@@ -62,6 +63,7 @@ pub type Receiver {
     }
   }
 
+  // It holds no row that it hasn't heard.
   claim every slot in 0..room {
     if @slots[slot] is some(sheet) {
       every row in 0..sheet.filled { @history.has(sheet.packets[row]) }

@@ -116,8 +116,11 @@ fn Session.next_wanted(self, air: Transmitter, until: Tick) -> Tick {
 fn Session.hear_next<E>(edit self, air: Transmitter, notice: fn(Time, Event, Receiver) fails E) {
   proved require @is_tuned_to(air) and @is_on_time(air)
   claim if succeeds { @is_tuned_to(air) and @is_on_time(air) }
-  claim @tick == old @tick + 1
   claim @wait is none or @wait == old @wait
+
+  // The receiver gets this tick's packet, and no other.
+  claim @tick == old @tick + 1
+  claim @set.history == (old @set).history + [air.packet_at(old @tick)]
 
   // A change of screen is told once, with its packet's time. It's either the end of the wait, or a
   // later edition of the page being read.
@@ -173,6 +176,10 @@ fn Session.press<E>(
   proved require every tick: Tick { (tick >= @tick) == (air.sent_at(tick) >= press.time) }
   claim if succeeds { @is_tuned_to(air) and @is_on_time(air) }
   claim @tick == old @tick
+
+  // The receiver gets this key, once, and hears nothing meanwhile.
+  claim before Receiver.press(_, key) { key == press.key }
+  claim Receiver.press.calls.size == 1 and @set.history == (old @set).history
 
   // A wait runs from the press that first dialed its page.
   claim if succeeds and @wait is some(wait) {

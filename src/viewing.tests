@@ -44,6 +44,13 @@ test "a viewer who just misses a header waits for a whole loop" {
   expect events([dial(101, after: 101)]) == [(496, :arrived(101, 395))]
 }
 
+// A loop and a turn are 50 rows here, which is just over three frames, and counts as four.
+test "a press between two frames can wait into the last frame of its limit" {
+  air = Station { drafts: [draft(100)], spare: 0, rows_per_frame: 16 }.on_air()
+  expect watched(air, [dial(100, after: 41)]).map(seen => seen.event) == [:arrived(100, 15)]
+  expect air.wait_limit(100) == 16
+}
+
 test "a page that was caught ahead takes no time, and is updated later" {
   expect events([dial(101), Step { after: 300, action: :link(:up) }]) == [
     (196, :arrived(101, 196)),
