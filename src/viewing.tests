@@ -110,6 +110,18 @@ test "every screen is one published edition, whole" (station: Station, steps: Li
   })
 }
 
+test "a viewer never gets an earlier edition of a page than they've seen" (
+  station: Station,
+  steps: List<Step>,
+) {
+  var latest = Map<PageNumber, Size>()
+  for seen in watched(station.on_air(), steps) {
+    stamp = seen.screen else continue
+    expect stamp.edition >= (latest.get(stamp.page) else 0)
+    latest[stamp.page] = stamp.edition
+  }
+}
+
 test "whatever came before, a dialed page comes within a loop and a turn, and ends up current" (
   station: Station,
   steps: List<Step>,
