@@ -19,6 +19,7 @@
 - A receiver is off until its first page is dialed. After its last press it stays on, so later editions of the page on its screen are still printed.
 - A receiver only starts to catch a page at its header.
 - A wait runs from the press that dials the page to the frame with its last row. A press comes before rows that are sent at the same instant.
+- Rows only go out at frames, so a loop and a turn, like each time in the schedule, is rounded up to whole frames.
 - Dialing the page that's being waited for doesn't restart the wait. Dialing another gives it up, and that time still counts toward "waited" and "longest".
 - A page that's already in the receiver is shown at once, even if a newer edition hasn't come around yet. Its header has the time that it was sent.
 - Pages that are no longer wanted stay in the receiver, and are kept up to date, until their room is needed.

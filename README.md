@@ -10,7 +10,7 @@ A toy television text service. A transmitter sends a magazine of pages around a 
 
 With no file, it reads standard input. `--plain` leaves out the color. `--rows` is how many rows fit between two frames (1 to 16, and 4 by default), and `--repeats` is how many spare turns the loop has for popular pages (up to 100,000, and twice the number of pages by default). Pictures need a terminal that can draw Unicode's 2 by 3 blocks, such as 🬕🬹🬨.
 
-It exits with 1 for a mistake in the script, 2 for a bad option or a file that can't be read, and 3 if output was lost.
+It exits with 1 for a mistake in the script, 2 for a bad option or a file that can't be read, and 3 if some of its report was lost, as on a full disk. If the reader of a pipe goes away, it ends quietly with 141.
 
 ## A station's script
 
@@ -67,16 +67,35 @@ The old page stays on the screen until the dialed one is whole. With its other r
 Time is simulated, and skips over the rows that a receiver would ignore. With 800 pages, a million page requests take about 4 seconds, or 7 with 1.4 GB of screens.
 
 ## What's proved
-- **Every page is in the loop,** whatever its popularity, and each turn of the loop sends all the rows of its page.
-- **Editions are never mixed.** Each row of text that's sent comes from the edition that it's stamped with. Whatever a receiver hears, in any order, the page on its screen has all its rows, in their places, with the same stamp.
-- **Catching ahead never discards the page being read.** That page stays exactly as it is, unless the page that the viewer dialed, or another edition of the same page, takes its place.
+The proofs start from the magazine and the presses once they've been read. They end at the events and the receiver's screen, before those are drawn and printed.
 
-A receiver can't hold a fifth page, since its memory is an array of four.
+**The loop**
+- **Every page is in the loop,** whatever its popularity, and each turn sends all the rows of its page.
+- **Repeats follow popularity.** A page is never sent less often than a less popular one. Unless no page is popular, the spare turns are all used, and each page is within one turn of its exact share.
+- **Repeats are spread out.** A page with n turns in a loop of N comes around at least every N / n + k turns, also from one loop into the next. Here k is how many different numbers of turns the pages have.
+- **Only the set number of rows goes between two frames,** and a receiver hears each at most once, in order.
+
+**The screen**
+- **Editions are never mixed.** A turn sends the latest edition that had been published when it started. Every screen that a viewer gets has all the text and links of one edition in the magazine, with each row in its place. Up and down lead to the pages on either side. What's in the header is only tested.
+- **A receiver shows only what it heard.** Whatever it hears, in any order, its screen has every row of one edition, byte for byte as they came.
+- **Catching ahead never discards the page being read.** That page stays exactly as it is, unless the page that the viewer dialed, or a later edition of the same page, takes its place.
+- **A key dials the page that it asks for, and nothing else dials.** That's the number that three digits spell, or the key's link in the edition on the screen.
+
+**The wait**
+- **A dialed page comes.** A page of the magazine is shown at once, or by the end of the first turn of it that starts after the press, unless the viewer dials another first. That's within a loop and a turn, rounded up to whole frames, and within the page's own longest wait, which `--show schedule` prints.
+- **The wait is the one that the viewer had.** It runs from the press that first dialed the page to the frame with its last row, or to the press that gave it up. Every wait ends in one of those two events, and a page is only called missing if it isn't in the magazine.
+
+A receiver can't hold a fifth page, since its memory is an array of four. The proofs don't say that the program finishes, or that it never panics.
 
 ## What's only tested
-- That a dialed page does arrive, within a loop and a turn, that the printed waits are right, and that editions only go forward.
-- That repeats follow popularity and are spread out, and that only the set number of rows goes between frames.
-- Which pages are caught ahead, and that skipping ahead in time gives what a frame-by-frame run does.
-- Reading the script, passing rows unchanged from the transmitter to the printed screen, decoding the control bytes, and drawing.
+- Which pages are caught ahead and which give up their room, and what the reveal key does.
+- That a held page is kept up to date. Skipping ahead in time is proved never to miss the dialed page, and for the rest it's compared with a frame-by-frame run.
+- That a viewer who comes back to a page doesn't get an earlier edition than before, and that a page's own longest wait is no longer than it has to be.
+- Reading the script and the options, writing the header, decoding the control bytes, and drawing.
+- Printing the events, the summary and the schedule, and the exit codes.
 
-Indexes and arithmetic that aren't proved safe are checked as the program runs.
+A script plays 800 pages to 100 viewers on the built program. From what's printed, it checks each screen's rows and edition, where each key led, and when each page arrived.
+
+## What's checked as it runs
+- That the script's reader hands over pages, editions and presses in order, and presses within the time limit.
+- Indexes and arithmetic that aren't proved safe.
