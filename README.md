@@ -73,7 +73,7 @@ The proofs start from the magazine and the presses once they've been read. They 
 - **Every page is in the loop,** whatever its popularity, and each turn sends all the rows of its page.
 - **Repeats follow popularity.** A page is never sent less often than a less popular one. Unless no page is popular, the spare turns are all used, and each page is within one turn of its exact share.
 - **Repeats are spread out.** A page with n turns in a loop of N comes around at least every N / n + k turns, also from one loop into the next. Here k is how many different numbers of turns the pages have.
-- **Only the set number of rows goes between two frames,** and a receiver hears each at most once, in order.
+- **Only the set number of rows goes between two frames.** Every twenty-fifth of a second has exactly that many.
 
 **The screen**
 - **Editions are never mixed.** A turn sends the latest edition that had been published when it started. Every screen that a viewer gets has all the text and links of one edition in the magazine, with each row in its place. Up and down lead to the pages on either side. What's in the header is only tested.
@@ -89,7 +89,7 @@ A receiver can't hold a fifth page, since its memory is an array of four. The pr
 
 ## What's only tested
 - Which pages are caught ahead and which give up their room, and what the reveal key does.
-- That a held page is kept up to date. Skipping ahead in time is proved never to miss the dialed page, and for the rest it's compared with a frame-by-frame run.
+- That a held page is kept up to date, and that a receiver hears each row at most once. Skipping ahead in time is proved never to miss the dialed page, and for the rest it's compared with a frame-by-frame run.
 - That a viewer who comes back to a page doesn't get an earlier edition than before, and that a page's own longest wait is no longer than it has to be.
 - Reading the script and the options, writing the header, decoding the control bytes, and drawing.
 - Printing the events, the summary and the schedule, and the exit codes.
