@@ -94,6 +94,14 @@ test "a screen follows each change, and reveal shows what was concealed" with sc
   })
 }
 
+test "a double-height picture is shown whole" with scenarios {
+  input = "page 100\npicture \{double}\{red-blocks}\n:##\n:##\n:##\n:#\n:#\n:#\nviewer a\n0 100"
+  expected = ["█", "█", "▌", "▌", " "].map(block => "|  {block}{" ".repeat(37)}|").join("\n")
+  with_tool(() => {
+    expect run_command("--plain", input: input).stdout.lines()[3..8].join("\n") == expected
+  })
+}
+
 test "the longest name fills the header" with scenarios {
   name = "ABCDEFGHIJKLMNOPQRSTUVWXYZ"
   with_tool(() => {
