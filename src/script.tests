@@ -1,3 +1,5 @@
+import ./screen
+
 const sample = """
   # Pages can come in any order.
   station \{red}TV
@@ -46,6 +48,50 @@ test "a picture's lines of pixels go from top to bottom" {
   script = parse("page 100\npicture \{red-blocks}\n:#\n:..#\n:....#\n:#\n:..#")
   expect script.magazine.pages[0].editions[0].body[..2]
     == [row(`{red-blocks}🬀🬃🬏`), row(`{red-blocks}🬀🬃`)]
+}
+
+// A line of pixels in a picture that's one cell wide. Its bits are the left and the right pixel.
+type Stroke = u8 where 1 <= it <= 3
+
+type SampleTag = double | normal | separated | hold | flash
+type Part = text(List<SampleTag>) | picture(List<SampleTag>, rows: List<[Stroke; 3]>)
+
+fn spelled(tags: [SampleTag]) -> Text { tags.first_items(3).map(tag => "\{{tag.name}}").join("") }
+
+// The lines of pixels that a viewer sees, from the top, with the stretched ones counted once.
+fn strokes_on_screen(edition: Edition) -> List<u8> {
+  var strokes = List<u8>(), stretched = 0
+  screen.decode(number => edition.body.get(number - 1) else codes.blank_row, false, line => {
+    for cell in line {
+      :joined(pattern) | :separated(pattern) = cell.glyph else continue
+      if pattern == 0 { continue }
+      for shift in [0, 2, 4] {
+        if cell.style.is_tall { stretched += 1 }
+        if stretched % 2 == 0 { strokes.push((pattern >> shift) & 3) }
+      }
+    }
+  })
+
+  strokes
+}
+
+// Five parts of two rows each fit on a page, even at double height.
+test "every line of every picture is on the screen, in order" (parts: List<Part>) {
+  var text = "page 100\n", drawn = List<u8>()
+  for part in parts.first_items(5) {
+    match part {
+      :text(tags) => text.add("|{spelled(tags)}words\n")
+      :picture(tags, rows) => {
+        text.add("picture {spelled(tags)}\{red-blocks}\n")
+        for row in rows.first_items(2) {
+          for stroke in row { text.add([":#.\n", ":.#\n", ":##\n"][stroke - 1]) }
+          drawn.extend(row)
+        }
+      }
+    }
+  }
+
+  expect strokes_on_screen(parse(text).magazine.pages[0].editions[0]) == drawn
 }
 
 test "two lines of presses can have the same time" {
