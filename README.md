@@ -42,7 +42,7 @@ It exits with 1 for a mistake in the script, 2 for a bad option or a file that c
 | `page N at SECONDS` | Starts a later edition of that page. It has its own rows, and keeps the links unless it gives new ones. |
 | `links R G Y B` | Where the red, green, yellow and blue keys lead. Write `-` to skip one. |
 | `\|TEXT` | The next row. A page has 23 rows of 40 cells, in ASCII and 2 by 3 blocks. |
-| `picture TAGS`, then `:PIXELS` lines | Every three lines of `#` and `.` make a row of blocks, which begins with those tags. |
+| `picture TAGS`, then `:PIXELS` lines | Every three lines of `#` and `.` make a row of blocks, which begins with those tags. A picture skips any row that double height covers. |
 | `viewer NAME`, then `SECONDS KEYS` lines | Presses, in order of time. The keys are digits, `red`, `green`, `yellow`, `blue`, `up`, `down` and `reveal`. |
 
 Each tag is a teletext control byte. It takes up one cell, and lasts to the end of its row.

@@ -33,7 +33,7 @@ pub fn decode<E>(row_at: fn(Size) -> Row, is_revealed: Bool, show: fn(Line) fail
   while number < screen_rows {
     // Double height covers the next row, so neither the header nor the last row may use it.
     line = decode_row(row_at(number), is_revealed, may_be_tall: 0 < number < screen_rows - 1)
-    if line.any(cell => cell.style.is_tall) {
+    if has_tall_cell(line) {
       show(halved(line, top_half))
       show(halved(line, bottom_half))
       number += 2
@@ -43,6 +43,11 @@ pub fn decode<E>(row_at: fn(Size) -> Row, is_revealed: Bool, show: fn(Line) fail
     }
   }
 }
+
+// True if this row is double height, when it's shown in a place that allows that.
+pub fn is_tall(row: Row) -> Bool { has_tall_cell(decode_row(row, false, may_be_tall: true)) }
+
+fn has_tall_cell(line: Line) -> Bool { line.any(cell => cell.style.is_tall) }
 
 fn decode_row(row: Row, is_revealed: Bool, may_be_tall: Bool) -> Line {
   var line = [Cell { glyph: space, style: Style {} }; columns], pen = Pen {}

@@ -6,6 +6,7 @@ import ./markup
 import ./packet { Link, PageNumber }
 import ./receiver { Key }
 import ./schedule { Popularity }
+import ./screen
 import ./viewing { Press }
 
 pub data Viewer { name: Text, presses: List<Press> }
@@ -36,7 +37,12 @@ table Problem      | message: Str {
 data Picture { margin: List<u8>, lines_drawn: Size = 0 }
 
 // The edition that's being written, which is the last one of its page.
-data Desk { page: PageNumber, rows_used: Size = 0, picture: Picture? = none }
+data Desk {
+  page: PageNumber,
+  rows_used: Size = 0,
+  is_next_covered: Bool = false,  // The next row is under a double-height one, and won't be seen.
+  picture: Picture? = none,
+}
 
 data Draft { popularity: Popularity, editions: List<Edition> }
 
@@ -151,14 +157,20 @@ fn Desk.read_line(edit self, edit edition: Edition, line: Str, word: Str, rest: 
 
 fn Desk.add_row(edit self, edit edition: Edition, bytes: [u8]) {
   if @rows_used == body_rows { fail Problem.too_many_rows }
-  edition.body[@rows_used] = markup.to_row(bytes)
+  row = markup.to_row(bytes)
+  edition.body[@rows_used] = row
   @rows_used += 1
+  @is_next_covered = not @is_next_covered and screen.is_tall(row)
 }
 
 fn Desk.add_pixels(edit self, edit edition: Edition, pixels: Str) {
   picture = @picture else fail Problem.no_picture
   line = picture.lines_drawn % 3
-  if line == 0 { @add_row(edit edition, picture.margin) }
+  if line == 0 {
+    if @is_next_covered { @add_row(edit edition, []) }
+    @add_row(edit edition, picture.margin)
+  }
+
   markup.draw_pixels(edit edition.body[@rows_used - 1], picture.margin.size, line, pixels)
   @picture = Picture { ..picture, lines_drawn: picture.lines_drawn + 1 }
 }

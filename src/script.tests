@@ -50,6 +50,17 @@ test "a picture's lines of pixels go from top to bottom" {
     == [row(`{red-blocks}🬀🬃🬏`), row(`{red-blocks}🬀🬃`)]
 }
 
+fn picture_row_under(rows: Str) -> Int? {
+  script = parse("page 100\n{rows}\npicture \{red-blocks}\n:#")
+  script.magazine.pages[0].editions[0].body.find(row(`{red-blocks}🬀`))
+}
+
+test "a picture skips a row that's covered, and no other" {
+  expect picture_row_under(`|{double}a`) == 2
+  expect picture_row_under(`|{double}a` + each("\n|", "\n|\{double}a")) == 2
+  expect picture_row_under(`|{double}{normal}a`) == 1
+}
+
 // A line of pixels in a picture that's one cell wide. Its bits are the left and the right pixel.
 type Stroke = u8 where 1 <= it <= 3
 
@@ -129,6 +140,7 @@ test "mistakes in pages" {
   expect_refused("links - - - - 100", :bad_links)
   expect_refused("|\n".repeat(23) + "|", :too_many_rows)
   expect_refused("|\n".repeat(22) + "picture \{red-blocks}\n:\n:\n:\n:", :too_many_rows)
+  expect_refused("|\n".repeat(21) + "picture \{double}\{red-blocks}\n:\n:\n:\n:", :too_many_rows)
   expect_refused("picture \{red-blocks}\n|\n:#", :no_picture)
 }
 
