@@ -59,6 +59,16 @@ test "a page that was caught ahead takes no time, and is updated later" {
   ]
 }
 
+test "a page that was caught ahead is still ready while its next edition is arriving" {
+  steps = [dial(101), Step { after: 300, action: :reveal_key }, dial(102, after: 250)]
+  expect events(steps) == [
+    (196, :arrived(101, 196)),
+    (300, :toggled_reveal),
+    (550, :ready(102)),
+    (596, :updated(Stamp { page: 102, edition: 1 })),
+  ]
+}
+
 test "dialing the same page goes on waiting, and dialing another gives up" {
   expect events([dial(101), dial(101, after: 150)]) == [(196, :arrived(101, 196))]
   expect events([dial(101), dial(107, after: 50)]) == [(50, :gave_up(101, 50)), (50, :missing(107))]
