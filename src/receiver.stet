@@ -70,6 +70,13 @@ pub type Receiver {
     }
   }
 
+  // No page is let go while there's an empty slot.
+  claim every method {
+    every page: PageNumber {
+      if (old self).holds(page) and (old self).has_empty_slot() { @holds(page) }
+    }
+  }
+
   claim match @digits {
     [] => @typed == 0
     [first] => 1 <= first <= 8 and @typed == first
@@ -103,6 +110,17 @@ pub fn Receiver.screen(self) -> read Sheet? {
 // The page that has been dialed, until it's on the screen.
 pub spec fn Receiver.awaited(self) -> PageNumber? {
   if @shown is some(slot) and @slots[slot]?.stamp.page == @dialed { none } else { @dialed }
+}
+
+// True if it has a whole edition of this page.
+spec fn Receiver.holds(self, page: PageNumber) -> Bool {
+  any slot in 0..room {
+    @slots[slot] is some(sheet) and sheet.stamp.page == page and sheet.is_complete()
+  }
+}
+
+spec fn Receiver.has_empty_slot(self) -> Bool {
+  any slot in 0..room { @slots[slot] is none }
 }
 
 // The page that's being assembled.
