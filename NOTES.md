@@ -23,6 +23,7 @@
 - Dialing the page that's being waited for doesn't restart the wait. Dialing another gives it up, and that time still counts toward "waited" and "longest".
 - A page that's already in the receiver is shown at once, even if a newer edition hasn't come around yet. Its header has the time that it was sent.
 - Pages that are no longer wanted stay in the receiver, and are kept up to date, until their room is needed.
+- A new edition is put together in an empty slot, if there's one. In a full receiver, a page that isn't on the screen gives up its own, so dialing it during that turn means waiting for the rest of it.
 - The color keys, up and down follow the page on the screen, even while another is being waited for. Up and down skip numbers that have no page, and wrap around.
 - A leading 0 or 9 is ignored, and any key but a digit abandons a half-typed number.
 - A page that isn't in the magazine is reported at once, counts as no wait, and leaves the old page on the screen. A link may lead to one, and a receiver, which can't know, keeps room for it.

@@ -79,6 +79,7 @@ The proofs start from the magazine and the presses once they've been read. They 
 - **Editions are never mixed.** A turn sends the latest edition that had been published when it started. Every screen that a viewer gets has all the text and links of one edition in the magazine, with each row in its place. Up and down lead to the pages on either side. What's in the header is only tested.
 - **A receiver shows only what it heard.** Whatever it hears, in any order, its screen has every row of one edition, byte for byte as they came.
 - **Catching ahead never discards the page being read.** That page stays exactly as it is, unless the page that the viewer dialed, or a later edition of the same page, takes its place.
+- **Pages stay while there's room.** A receiver never lets a whole page go while one of its four slots is empty.
 - **A key dials the page that it asks for, and nothing else dials.** That's the number that three digits spell, or the key's link in the edition on the screen.
 
 **The wait**

@@ -347,6 +347,7 @@ fn add_wish(edit wishes: Wishes, page: PageNumber?, reading: PageNumber) {
 // Chooses the slot to assemble a page in, which is the one whose contents would be missed least.
 fn Receiver.slot_for(self, page: PageNumber, wishes: Wishes) -> Slot {
   claim result != @shown
+  claim if @has_empty_slot() { @slots[result] is none }
 
   var best: Slot = if @shown == 0 { 1 } else { 0 }
   for slot in 0..room {
@@ -357,11 +358,11 @@ fn Receiver.slot_for(self, page: PageNumber, wishes: Wishes) -> Slot {
   best
 }
 
-// From least to most: an old edition of the incoming page, nothing, a page that's no longer
+// From least to most: nothing, an old edition of the incoming page, a page that's no longer
 // wanted, and then the wishes.
 fn worth(contents: Sheet?, incoming: PageNumber, wishes: Wishes) -> Int {
-  sheet = contents else return 1
-  if sheet.stamp.page == incoming { return 0 }
+  sheet = contents else return 0
+  if sheet.stamp.page == incoming { return 1 }
   rank = wishes.find(sheet.stamp.page) else return 2
   2 + wishes.size - rank
 }
