@@ -91,7 +91,7 @@ A receiver can't hold a fifth page, since its memory is an array of four. The pr
 ## What's only tested
 - Which pages are caught ahead and which give up their room, and what the reveal key does.
 - That a held page is kept up to date, and that a receiver hears each row at most once. Skipping ahead in time is proved never to miss the dialed page, and for the rest it's compared with a frame-by-frame run.
-- That a viewer who comes back to a page doesn't get an earlier edition than before, and that a page's own longest wait is no longer than it has to be.
+- That a viewer who comes back to a page doesn't get an earlier edition than before, and that a page's printed longest wait is at most 0.05s over the real one.
 - Reading the script and the options, writing the header, decoding the control bytes, and drawing.
 - Printing the events, the summary and the schedule, and the exit codes.
 

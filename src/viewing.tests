@@ -51,6 +51,22 @@ test "a press between two frames can wait into the last frame of its limit" {
   expect air.wait_limit(100) == 16
 }
 
+test "a page's limit is at most 0.05s over its longest real wait" (station: Station) {
+  air = station.on_air()
+  for page in air.magazine.pages {
+    var longest = 0
+    for turn in air.turns_of(page.number) {
+      time = air.time_of(25 * turn) + 1  // This just misses the header.
+      presses = presses_for([dial(page.number)]).map(press => Press { ..press, time })
+      watch(air, presses, (_, event, _) => {
+        if event is :arrived(_, waited) { longest = max(longest, waited) }
+      })
+    }
+
+    expect longest <= air.wait_limit(page.number) <= longest + 5
+  }
+}
+
 test "a page that was caught ahead takes no time, and is updated later" {
   expect events([dial(101), Step { after: 300, action: :link(:up) }]) == [
     (196, :arrived(101, 196)),
