@@ -3,6 +3,10 @@
 ## Open questions
 - **Does the page that's being assembled count as one of a receiver's four?** We assume that it does. So a new edition of the page being read is put together in another of the four, which can cost a page that was caught ahead.
 - **How does popularity turn into repeats?** We assume a loop of fixed length: each page has one turn, and the spare turns are shared in proportion to popularity. So a very popular page can't stretch the loop, and keep the others' readers waiting.
+- **How evenly must repeats be spread?** We assume that plain stride scheduling is enough, though pages with different strides bunch up in the middle of a long loop. With 800 pages whose popularity is a million over their rank, the top page waits at most 5s by default, but 22s with `--repeats 100000`, where even gaps would give about 2s. Starting each stride at a different point would bring that back to 5s, and would change the order of most loops.
+- **Should a half-typed number be forgotten?** We assume not, and a leading 9 is ignored. So `950`, and `100` a minute later, dials 501. The script's reader could refuse a number that's no page, or the digits could time out.
+- **Should a page that isn't in the magazine take up room?** We assume so, since a receiver can't know. After a viewer dials one, only two pages are caught ahead until they dial again. A receiver could give up after a loop.
+- **Should a script be refused if some of it can't be seen?** We assume not, as in real teletext. A `|` row under a double-height one is hidden, and the tags in a station's name run on into the clock, which a cyan background hides.
 
 ## Rules that must always hold
 1. Every page is sent at least once in each full loop, however unpopular.
@@ -27,6 +31,7 @@
 - The color keys, up and down follow the page on the screen, even while another is being waited for. Up and down skip numbers that have no page, and wrap around.
 - A leading 0 or 9 is ignored, and any key but a digit abandons a half-typed number.
 - A page that isn't in the magazine is reported at once, counts as no wait, and leaves the old page on the screen. A link may lead to one, and a receiver, which can't know, keeps room for it.
-- A new page or edition starts out concealed.
+- A new page or edition starts out concealed. Dialing the page on the screen conceals it again, and counts as a page that was ready.
 - Double height does nothing in the header or on the last row.
-- Viewers are printed one after another, in the script's order.
+- Viewers are printed one after another, in the script's order. Each `viewer` line has its own receiver, even if the name is repeated.
+- A second `station` line, or a second `links` line in an edition, replaces the first.

@@ -72,7 +72,7 @@ The proofs start from the magazine and the presses once they've been read. They 
 **The loop**
 - **Every page is in the loop,** whatever its popularity, and each turn sends all the rows of its page.
 - **Repeats follow popularity.** A page is never sent less often than a less popular one. Unless no page is popular, the spare turns are all used, and each page is within one turn of its exact share.
-- **Repeats are spread out.** A page with n turns in a loop of N comes around at least every N / n + k turns, also from one loop into the next. Here k is how many different numbers of turns the pages have.
+- **Repeats are spread out.** A page with n turns in a loop of N comes around at least every N / n + k turns, also from one loop into the next. Here k is how many different numbers of turns the pages have. In a long loop k can be in the hundreds, and a popular page can then have a gap that's ten times its usual one.
 - **Only the set number of rows goes between two frames.** Every twenty-fifth of a second has exactly that many.
 
 **The screen**
