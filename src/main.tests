@@ -128,6 +128,26 @@ test "the summary adds up every wait, including those that were given up" with s
   })
 }
 
+// Gives Ann's lines of the report, without the summary.
+fn keypad_events(pages: [Int], presses: Str, rows: Int = 4) -> List<Text> {
+  input = pages.map(page => "page {page}\n").join("") + "viewer Ann\n{presses}"
+  result = run_command("--repeats 0 --rows {rows} --show waits", input: input)
+  expect result.exit_code == 0 and result.stderr == ""
+  result.stdout.cut_text("\n\n").0.lines()[1..].map(line => "{line}")
+}
+
+test "a slip on the keypad doesn't spoil the numbers that are typed later" with scenarios {
+  with_tool(() => {
+    expect keypad_events([100, 123, 234], "0 1001\n10 234\n20 123") == [
+      "0.24s  100 arrived after 0.24s",
+      "10.00s  234 was ready, with no wait",
+      "20.00s  123 was ready, with no wait",
+    ]
+
+    expect keypad_events([100, 501], "0 950\n60 100") == ["60.24s  100 arrived after 0.24s"]
+  })
+}
+
 test "screens are in color unless they're plain" with scenarios {
   with_tool(() => {
     expect run_command("in").stdout.contains("P100 \x1b[0;38;5;226;48;5;16mTV")
