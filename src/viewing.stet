@@ -43,6 +43,26 @@ spec fn Session.is_on_time(self, air: Transmitter) -> Bool {
     }
 }
 
+// True if this press is the first of a viewer's digits for more than 3 seconds.
+spec fn is_after_pause(presses: [Press], at: Int) -> Bool {
+  0 <= at < presses.size and every i in 0..at {
+    if presses[i].key is :digit(_) { presses[at].time - presses[i].time > 300 }
+  }
+}
+
+// The page whose number ends at this press, if it was typed after a pause and with no gap over 3
+// seconds.
+spec fn page_typed_afresh(presses: [Press], last: Int) -> Int? {
+  if last >= presses.size or not is_after_pause(presses, last - 2) { return none }
+  (first, second, third) = (presses[last - 2], presses[last - 1], presses[last])
+  if second.time - first.time > 300 or third.time - second.time > 300 { return none }
+  (:digit(hundreds), :digit(tens), :digit(units)) =
+    (first.key, second.key, third.key) else return none
+
+  number = 100 * hundreds + 10 * tens + units
+  if 100 <= number <= 899 { number } else { none }
+}
+
 // The receiver stays on after the last press, until there's nothing left that it would catch.
 // `notice` is given each event, and the receiver just after it.
 pub fn watch<E>(air: Transmitter, presses: [Press], notice: fn(Time, Event, Receiver) fails E) {
@@ -63,6 +83,9 @@ pub fn watch<E>(air: Transmitter, presses: [Press], notice: fn(Time, Event, Rece
     // A press comes before any rows that are sent at the same instant.
     session.listen(air, until: air.tick_at(press.time), notice)
     session.press(air, press, notice)
+
+    // A number that's typed after a pause is dialed, whatever was typed before.
+    holds(proof_only(if page_typed_afresh(presses, i) is some(page) { session.set.dialed == page }))
   }
 
   session.listen(air, until: Size.largest(), notice)
