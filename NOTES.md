@@ -4,7 +4,6 @@
 - **Does the page that's being assembled count as one of a receiver's four?** We assume that it does. So a new edition of the page being read is put together in another of the four, which can cost a page that was caught ahead.
 - **How does popularity turn into repeats?** We assume a loop of fixed length: each page has one turn, and the spare turns are shared in proportion to popularity. So a very popular page can't stretch the loop, and keep the others' readers waiting.
 - **How evenly must repeats be spread?** We assume that plain stride scheduling is enough, though pages with different strides bunch up in the middle of a long loop. With 800 pages whose popularity is a million over their rank, the top page waits at most 5s by default, but 22s with `--repeats 100000`, where even gaps would give about 2s. Starting each stride at a different point would bring that back to 5s, and would change the order of most loops.
-- **Should a half-typed number be forgotten?** We assume not, and a leading 9 is ignored. So `950`, and `100` a minute later, dials 501. The script's reader could refuse a number that's no page, or the digits could time out.
 - **Should a page that isn't in the magazine take up room?** We assume so, since a receiver can't know. After a viewer dials one, only two pages are caught ahead until they dial again. A receiver could give up after a loop.
 - **Should a script be refused if some of it can't be seen?** We assume not, as in real teletext. A `|` row under a double-height one is hidden, and the tags in a station's name run on into the clock, which a cyan background hides.
 
@@ -15,6 +14,8 @@
 4. If I dial a page that's in the magazine, I get that page within one loop and one turn, and the wait that's printed is the wait that I had.
 5. A page is never sent less often than a less popular one, and its repeats are spread around the loop.
 6. Nobody cheats: only the set number of rows goes between two frames, and a receiver holds at most four pages.
+7. If I leave the digits alone for more than 3 seconds, and then type a page's number with no gap over 3 seconds, that's the page I dial, whatever I typed before.
+8. A key dials only the page that it asks for, and nothing else dials.
 
 ## Other rules that a user would notice
 - If every page has popularity 0, the spare turns aren't used. Where equally popular pages can't share them evenly, the lower numbers get the odd ones.
@@ -30,6 +31,7 @@
 - A new edition is put together in an empty slot, if there's one. In a full receiver, a page that isn't on the screen gives up its own, so dialing it during that turn means waiting for the rest of it.
 - The color keys, up and down follow the page on the screen, even while another is being waited for. Up and down skip numbers that have no page, and wrap around.
 - A leading 0 or 9 is ignored, and any key but a digit abandons a half-typed number.
+- Forgetting a half-typed number prints nothing, and leaves the screen, any wait and the pages being caught as they were.
 - A page that isn't in the magazine is reported at once, counts as no wait, and leaves the old page on the screen. A link may lead to one, and a receiver, which can't know, keeps room for it.
 - A new page or edition starts out concealed. Dialing the page on the screen conceals it again, and counts as a page that was ready.
 - Double height does nothing in the header or on the last row.

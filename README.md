@@ -45,6 +45,8 @@ It exits with 1 for a mistake in the script, 2 for a bad option or a file that c
 | `picture TAGS`, then `:PIXELS` lines | Every three lines of `#` and `.` make a row of blocks, which begins with those tags. A picture skips any row that double height covers. |
 | `viewer NAME`, then `SECONDS KEYS` lines | Presses, in order of time. The keys are digits, `red`, `green`, `yellow`, `blue`, `up`, `down` and `reveal`. |
 
+A half-typed number is forgotten when the next digit comes more than 3 seconds after the one before, and that digit starts a new number. Each gap counts by itself, so three digits may take 6 seconds. Digits that come sooner join up, even after a slip: `0 950` and then `1 100` dials 501.
+
 Each tag is a teletext control byte. It takes up one cell, and lasts to the end of its row.
 
 | Tags | Effect |
@@ -80,7 +82,8 @@ The proofs start from the magazine and the presses once they've been read. They 
 - **A receiver shows only what it heard.** Whatever it hears, in any order, its screen has every row of one edition, byte for byte as they came.
 - **Catching ahead never discards the page being read.** That page stays exactly as it is, unless the page that the viewer dialed, or a later edition of the same page, takes its place.
 - **Pages stay while there's room.** A receiver never lets a whole page go while one of its four slots is empty.
-- **A key dials the page that it asks for, and nothing else dials.** That's the number that three digits spell, or the key's link in the edition on the screen.
+- **A key dials the page that it asks for, and nothing else dials.** That's the number that three digits spell, with no gap over 3 seconds, or the key's link in the edition on the screen.
+- **A pause undoes any slip.** If a viewer leaves the digits alone for more than 3 seconds, and then types a page's number with no gap over 3 seconds, that page is dialed, whatever they typed before.
 
 **The wait**
 - **A dialed page comes.** A page of the magazine is shown at once, or by the end of the first turn of it that starts after the press, unless the viewer dials another first. That's within a loop and a turn, rounded up to whole frames, and within the page's own longest wait, which `--show schedule` prints.
@@ -89,7 +92,7 @@ The proofs start from the magazine and the presses once they've been read. They 
 A receiver can't hold a fifth page, since its memory is an array of four. The proofs don't say that the program finishes, or that it never panics.
 
 ## What's only tested
-- Which pages are caught ahead and which give up their room, and what the reveal key does.
+- Which pages are caught ahead and which give up their room, what the reveal key does, and that forgetting a half-typed number prints nothing.
 - That a held page is kept up to date, and that a receiver hears each row at most once. Skipping ahead in time is proved never to miss the dialed page, and for the rest it's compared with a frame-by-frame run.
 - That a viewer who comes back to a page doesn't get an earlier edition than before, and that a page's printed longest wait is at most 0.05s over the real one.
 - Reading the script and the options, writing the header, decoding the control bytes, and drawing.

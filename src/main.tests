@@ -148,6 +148,30 @@ test "a slip on the keypad doesn't spoil the numbers that are typed later" with 
   })
 }
 
+test "each gap between digits may be 3 seconds, and no more" with scenarios {
+  with_tool(() => {
+    expect keypad_events([100, 201], "0 2\n3 0\n6 1") == ["6.48s  201 arrived after 0.48s"]
+    expect keypad_events([100, 210], "0 2\n3.01 100") == ["3.72s  100 arrived after 0.71s"]
+    expect keypad_events([100, 201], "0 2\n3 0\n6.01 1") == []
+    expect keypad_events([100, 501], "0 950\n1 100") == ["1.48s  501 arrived after 0.48s"]
+  })
+}
+
+test "a late digit starts a new number, unless it's 0 or 9" with scenarios {
+  with_tool(() => {
+    expect keypad_events([100, 201], "0 10\n4 {each(0, 9)}\n5 201")
+      == ["5.48s  201 arrived after 0.48s"]
+  })
+}
+
+test "a wait goes on while a half-typed number is forgotten" with scenarios {
+  presses = "0 600\n0.5 3\n4 6\n4.5 00\n9 100"
+  with_tool(() => {
+    expect keypad_events([100, 200, 300, 400, 500, 600], presses, rows: 1)
+      == ["5.96s  600 arrived after 5.96s", "9.00s  100 was ready, with no wait"]
+  })
+}
+
 test "screens are in color unless they're plain" with scenarios {
   with_tool(() => {
     expect run_command("in").stdout.contains("P100 \x1b[0;38;5;226;48;5;16mTV")

@@ -1,9 +1,13 @@
 // A television's text decoder. It has room for four pages, counting the one on the screen and the
 // one that's being assembled, and it knows only what it has heard and what keys were pressed.
+import ./magazine { Time }
 import ./packet { Link, Packet, PageNumber, header_row }
 import ./sheet { Sheet }
 
 const room = 4
+
+// A half-typed number is forgotten if its next digit takes longer than this, which is 3 seconds.
+const max_digit_gap: Time = 300
 
 type Slot = Int where 0 <= it < room
 
@@ -29,7 +33,8 @@ pub type Receiver {
   pub readonly dialed: PageNumber? = none,
   pub readonly is_revealed: Bool = false,
   typed: Typed = 0,
-  digits: ProofOnly<List<Digit>> = proof_only([]),  // The keys that `typed` stands for.
+  pub readonly digits: ProofOnly<List<Digit>> = proof_only([]),  // What `typed` stands for.
+  pub readonly last_digit_at: Time = 0,
   last_link: Link? = none,
   pub readonly history: ProofOnly<List<Packet>> = proof_only([]),  // All that it has heard.
 }
@@ -126,12 +131,17 @@ spec fn Receiver.has_empty_slot(self) -> Bool {
 // The page that's being assembled.
 pub spec fn Receiver.incoming(self) -> Sheet? { @slots[try @catching] }
 
+// The digits that one pressed at this time would join. There are none after more than 3 seconds.
+pub spec fn Receiver.digits_at(self, time: Time) -> List<Digit> {
+  if time - @last_digit_at <= 300 { @digits } else { [] }
+}
+
 // A third digit asks for the page that the three spell, and a link key for the page that it has in
 // the links on the screen.
-pub spec fn Receiver.asked_for(self, key: Key) -> Int? {
+pub spec fn Receiver.asked_for(self, key: Key, time: Time) -> Int? {
   match key {
     :digit(third) => {
-      [first, second] = @digits else return none
+      [first, second] = @digits_at(time) else return none
       100 * first + 10 * second + third
     }
     :link(link) => {
@@ -143,13 +153,13 @@ pub spec fn Receiver.asked_for(self, key: Key) -> Int? {
 }
 
 // A leading 0 or 9 is ignored. A third digit or any other key ends the number.
-spec fn digits_after(digits: [Digit], key: Key) -> List<Digit> {
+pub spec fn digits_after(digits: [Digit], key: Key) -> List<Digit> {
   :digit(digit) = key else return []
   if digits.size == 2 or (digits.size == 0 and digit is 0 | 9) { [] } else { digits + [digit] }
 }
 
 // Until the dialed page arrives, the old one stays on the screen.
-pub fn Receiver.press(edit self, key: Key) -> Response {
+pub fn Receiver.press(edit self, key: Key, time: Time) -> Response {
   // A key leaves the screen alone, or turns it to another page, which is the one that it dialed.
   claim identical(@screen(), old @screen())
     or (result is :dialed(page)
@@ -157,24 +167,27 @@ pub fn Receiver.press(edit self, key: Key) -> Response {
       and (old @screen())?.stamp.page != page)
 
   // `dialed` only changes to the page that the key asked for, and such a key always dials it.
-  claim (result is :dialed(_)) == ((old self).asked_for(key) is not none)
-  claim if (old self).asked_for(key) is some(page) {
+  claim (result is :dialed(_)) == ((old self).asked_for(key, time) is not none)
+  claim if (old self).asked_for(key, time) is some(page) {
     result == :dialed(page) and @dialed == page
   } else {
     @dialed == old @dialed
   }
 
-  claim @digits == digits_after(old @digits, key) and @history == old @history
+  claim @digits == digits_after((old self).digits_at(time), key) and @history == old @history
+  claim if key is :digit(_) { @last_digit_at == time }
   claim identical(@incoming(), old @incoming())
 
   @digits = proof_only([])
   typed = replace(edit @typed, 0)
   match key {
     :digit(digit) => {
-      number = typed * 10 + digit
+      is_late = time - @last_digit_at > max_digit_gap
+      @last_digit_at = time
+      number = if is_late { digit } else { typed * 10 + digit }
       if PageNumber.of(number) is some(page) { return @dial(page) }
       if number != 9 { @typed = number }  // No page begins with 9, and a leading 0 adds nothing.
-      @digits = proof_only(digits_after(old @digits, key))
+      @digits = proof_only(digits_after((old self).digits_at(time), key))
       :none_yet
     }
     :link(link) => {
@@ -192,7 +205,7 @@ pub fn Receiver.press(edit self, key: Key) -> Response {
 // Takes in a packet, and returns true if that put a new page or edition on the screen.
 pub fn Receiver.hear(edit self, heard: Packet) -> Bool {
   claim never allocates
-  claim @dialed == old @dialed and @digits == old @digits
+  claim @dialed == old @dialed and @digits == old @digits and @last_digit_at == old @last_digit_at
   claim @history == old @history + [heard]
 
   // The page being read stays exactly as it is, unless it gives way to the page that the viewer

@@ -27,8 +27,8 @@ fn Receiver.send(
   has_changed
 }
 
-fn Receiver.type_in(edit self, digits: Str) {
-  for digit in digits.bytes { _ = @press(:digit(digit - '0')) }
+fn Receiver.type_in(edit self, digits: Str, time: Time = 0) {
+  for digit in digits.bytes { _ = @press(:digit(digit - '0'), time) }
 }
 
 fn Receiver.showing(self) -> (Int, Int)? {
@@ -51,20 +51,31 @@ test "three digits dial a page, and a leading 0 or 9 is ignored" {
   var set = Receiver()
   set.type_in("0989")
   expect set.dialed is none
-  expect set.press(:digit(9)) == :dialed(899)
+  expect set.press(:digit(9), time: 0) == :dialed(899)
 }
 
 test "another key abandons a half-typed number" {
   var set = Receiver()
   set.type_in("12")
-  expect set.press(:link(:red)) == :no_link(:red)
+  expect set.press(:link(:red), time: 0) == :no_link(:red)
   set.type_in("300")
   expect set.dialed == 300
 }
 
+test "forgetting a half-typed number changes nothing else" {
+  var set = reading(100, links: [101])
+  _ = set.press(:reveal_key, time: 0)
+  set.type_in("1075")
+  set.send(101)
+  set.send(107, to: 10)
+  expect set.press(:digit(9), time: 301) == :none_yet
+  expect set.dialed == 107 and set.showing() == (100, 0) and set.is_revealed
+  expect set.pages_held() == [100, 101, 107] and set.send(107, from: 10)
+}
+
 test "a page is shown with its last row, and the old one stays until then" {
   var set = reading(100, links: [101])
-  expect set.press(:link(:red)) == :dialed(101)
+  expect set.press(:link(:red), time: 0) == :dialed(101)
   expect not set.send(102) and not set.send(101, to: 24)
   expect set.showing() == (100, 0)
   expect set.send(101, from: 24)
@@ -83,7 +94,7 @@ test "a page that was read is still there, and is kept up to date" {
 
 test "a new edition replaces the old all at once, and is concealed again" {
   var set = reading(100)
-  _ = set.press(:reveal_key)
+  _ = set.press(:reveal_key, time: 0)
   expect not set.send(100) and not set.send(100, edition: 1, to: 24)
   expect set.showing() == (100, 0) and set.is_revealed
   expect set.send(100, edition: 1, from: 24)
@@ -93,12 +104,12 @@ test "a new edition replaces the old all at once, and is concealed again" {
 
 test "a revealed page stays revealed until another takes its place" {
   var set = reading(100)
-  _ = set.press(:reveal_key)
+  _ = set.press(:reveal_key, time: 0)
   set.type_in("101")
   expect set.is_revealed
   set.send(101)
   expect not set.is_revealed
-  _ = set.press(:reveal_key)
+  _ = set.press(:reveal_key, time: 0)
   set.type_in("100")
   expect not set.is_revealed
 }
@@ -118,7 +129,7 @@ test "the first three links are caught ahead, and turn at once" {
   var set = reading(100, links: [105, 103, 106, 101, 102, 107])
   set.send_all()
   expect set.pages_held() == [100, 103, 105, 106] and set.showing() == (100, 0)
-  expect set.press(:link(:green)) == :dialed(103)
+  expect set.press(:link(:green), time: 0) == :dialed(103)
   expect set.showing() == (103, 0)
 }
 
@@ -130,7 +141,7 @@ test "no room is wasted on a repeated link, or a link to the page itself" {
 
 test "someone who's paging up has the next page caught first" {
   var set = reading(100, links: [105, 105, 105, 105, 101])
-  _ = set.press(:link(:up))
+  _ = set.press(:link(:up), time: 0)
   set.send(101, links: [105, 106, 107, 104, 102])
   set.send_all()
   expect set.pages_held() == [101, 102, 105, 106]
@@ -167,7 +178,7 @@ test "a page that's cut short by a header gives its room back" {
 test "a page that's dialed while it's being caught ahead isn't started again" {
   var set = reading(100, links: [101])
   set.send(101, to: 10)
-  _ = set.press(:link(:red))
+  _ = set.press(:link(:red), time: 0)
   expect set.send(101, from: 10)
 }
 
@@ -187,7 +198,7 @@ test "whatever is heard, the page being read is whole and stays put" (steps: Lis
     before = set.showing()
     match step {
       :dial(page) => set.type_in("{page}")
-      :key(key) => _ = set.press(key)
+      :key(key) => _ = set.press(key, time: 0)
       :whole(page, edition, links) => {
         set.send(page, edition, links.map(link => PageNumber(link)))
         if page == set.dialed { expect set.showing() is some(now) and now.0 == page }

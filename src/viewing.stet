@@ -4,7 +4,7 @@
 // that it wants. The cost follows the number of pages caught, and not the hours on the air.
 import ./magazine { Time, max_seconds }
 import ./packet { Link, PageNumber, Stamp }
-import ./receiver { Key, Receiver }
+import ./receiver { Digit, Key, Receiver }
 import ./transmitter { Tick, Transmitter }
 
 pub data Press { time: Time, key: Key }
@@ -63,6 +63,22 @@ spec fn page_typed_afresh(presses: [Press], last: Int) -> Int? {
   if 100 <= number <= 899 { number } else { none }
 }
 
+// The digits that are half typed after this many presses.
+spec fn half_typed(presses: [Press], count: Int) -> List<Digit> {
+  if not (0 < count <= presses.size) { return [] }
+  press = presses[count - 1]
+  is_soon = count > 1 and press.time - presses[count - 2].time <= 300
+  receiver.digits_after(if is_soon { half_typed(presses, count - 1) } else { [] }, press.key)
+}
+
+proof fn pause_starts_afresh(presses: [Press], last: Int) {
+  claim if page_typed_afresh(presses, last) is some(page) {
+    half_typed(presses, last) == [page / 100, page / 10 % 10]
+  } by {
+    unfold half_typed(presses, last) 3
+  }
+}
+
 // The receiver stays on after the last press, until there's nothing left that it would catch.
 // `notice` is given each event, and the receiver just after it.
 pub fn watch<E>(air: Transmitter, presses: [Press], notice: fn(Time, Event, Receiver) fails E) {
@@ -80,11 +96,16 @@ pub fn watch<E>(air: Transmitter, presses: [Press], notice: fn(Time, Event, Rece
     invariant session.tick == 0 or (i > 0 and air.sent_at(session.tick - 1) < presses[i - 1].time)
     invariant if session.wait is some(wait) { wait.since < 100 * max_seconds }
 
+    // The receiver has just the digits that these presses left half typed.
+    invariant session.set.digits == half_typed(presses, i)
+    invariant session.set.digits == [] or session.set.last_digit_at == presses[i - 1].time
+
     // A press comes before any rows that are sent at the same instant.
     session.listen(air, until: air.tick_at(press.time), notice)
     session.press(air, press, notice)
 
     // A number that's typed after a pause is dialed, whatever was typed before.
+    proof pause_starts_afresh(presses, i)
     holds(proof_only(if page_typed_afresh(presses, i) is some(page) { session.set.dialed == page }))
   }
 
@@ -111,10 +132,12 @@ fn Session.listen<E>(
   proved require @is_tuned_to(air) and @is_on_time(air) and @tick <= until
   claim if succeeds { @is_tuned_to(air) and @is_on_time(air) and @tick == until }
   claim @wait is none or @wait == old @wait
+  claim @set.digits == (old @set).digits and @set.last_digit_at == (old @set).last_digit_at
 
   while @tick < until {
     invariant @is_tuned_to(air) and @is_on_time(air) and @tick <= until
     invariant @wait is none or @wait == old @wait
+    invariant @set.digits == (old @set).digits and @set.last_digit_at == (old @set).last_digit_at
 
     if not @set.is_catching() { @tick = @next_wanted(air, until) }
     if @tick < until { @hear_next(air, notice) }
@@ -140,6 +163,7 @@ fn Session.hear_next<E>(edit self, air: Transmitter, notice: fn(Time, Event, Rec
   proved require @is_tuned_to(air) and @is_on_time(air)
   claim if succeeds { @is_tuned_to(air) and @is_on_time(air) }
   claim @wait is none or @wait == old @wait
+  claim @set.digits == (old @set).digits and @set.last_digit_at == (old @set).last_digit_at
 
   // The receiver gets this tick's packet, and no other.
   claim @tick == old @tick + 1
@@ -200,9 +224,11 @@ fn Session.press<E>(
   claim if succeeds { @is_tuned_to(air) and @is_on_time(air) }
   claim @tick == old @tick
 
-  // The receiver gets this key, once, and hears nothing meanwhile.
-  claim before Receiver.press(_, key) { key == press.key }
+  // The receiver gets this key and its time, once, and hears nothing meanwhile.
+  claim before Receiver.press(_, key, time) { key == press.key and time == press.time }
   claim Receiver.press.calls.size == 1 and @set.history == (old @set).history
+  claim @set.digits == receiver.digits_after((old @set).digits_at(press.time), press.key)
+  claim if press.key is :digit(_) { @set.last_digit_at == press.time }
 
   // A wait runs from the press that first dialed its page.
   claim if succeeds and @wait is some(wait) {
@@ -211,7 +237,7 @@ fn Session.press<E>(
 
   // A dial is answered at once, unless it starts or joins a wait. So is a wait that it ends.
   claim before Session.tell(_, _, time, _, _) { time == press.time }
-  claim if succeeds and (old @set).asked_for(press.key) is some(page) {
+  claim if succeeds and (old @set).asked_for(press.key, press.time) is some(page) {
     @set.dialed == page
       and (@wait?.page == page
         or any Session.tell(_, _, _, event, _) returned _ { event is :ready(_) | :missing(_) })
@@ -222,7 +248,7 @@ fn Session.press<E>(
   }
 
   now = press.time
-  match @set.press(press.key) {
+  match @set.press(press.key, now) {
     :none_yet => {}
     :no_link(link) => @tell(air, now, :no_link(link), notice)
     :toggled_reveal => if @set.screen() is not none { @tell(air, now, :toggled_reveal, notice) }
@@ -274,7 +300,7 @@ spec fn Session.is_true(self, air: Transmitter, time: Time, event: Event) -> Boo
     :missing(page) => @set.dialed == page and not air.magazine.pages.any(one => one.number == page)
     :updated(stamp) => showing == stamp
     :toggled_reveal => showing is not none
-    :no_link(link) => @set.asked_for(:link(link)) is none
+    :no_link(link) => @set.asked_for(:link(link), time) is none
   }
 }
 
