@@ -110,6 +110,22 @@ test "the longest name fills the header" with scenarios {
   })
 }
 
+test "a name that's too long for a row is told of its own 26 cells, and a row of its 40"
+    with scenarios {
+  wide = "x".repeat(41)
+  with_tool(() => {
+    expect run_command("", input: "station {wide}\npage 100\n") == CommandResult {
+      exit_code: 1,
+      stderr: "carousel: line 1: a station's name has room for 26 cells\n",
+    }
+
+    expect run_command("", input: "station {wide[..26]}\npage 100\n|{wide}\n") == CommandResult {
+      exit_code: 1,
+      stderr: "carousel: line 3: a row has only 40 cells, and each \{tag} takes one\n",
+    }
+  })
+}
+
 test "the summary adds up every wait, including those that were given up" with scenarios {
   input = "page 100\npage 101\npage 102\nviewer Di\n0 102\n1.5 100\n1.6 101\n1.9 102"
   expected = """
