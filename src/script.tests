@@ -144,6 +144,41 @@ test "mistakes in pages" {
   expect_refused("picture \{red-blocks}\n|\n:#", :no_picture)
 }
 
+// Each of these takes one cell.
+table SampleCell | text: Str {
+  letter         | "x"
+  tag            | `{red}`
+  hex            | `{7b}`
+  block          | "█"
+}
+
+type Width = Int where 0 <= it <= 100
+
+test "a name or a row of any width fits, or is refused with its own limit" (
+  cells: [SampleCell; 5],
+  width: Width,
+) {
+  var text = ""
+  for i in 0..width { text.add(cells[i % cells.size].text) }
+
+  // A mistake that's past the limit is in a part that has to go anyway.
+  too_long = text + each("", `{pink}`, "é", `{red`)
+  if width <= 26 {
+    expect parse("station {text}  \npage 100").magazine.name.size == width
+  } else {
+    expect_refused("station {too_long}", :long_name)
+  }
+
+  if width <= 40 {
+    expect parse("page 100\n|{text}  ").magazine.pages[0].editions[0].body[0] == row(text)
+  } else {
+    expect parse("page 100\n|{too_long}") fails Mistake {
+      line: 2,
+      message: "a row has only 40 cells, and each \{tag} takes one",
+    }
+  }
+}
+
 test "mistakes in viewers" {
   expect_refused("viewer", :bad_viewer_name)
   expect_refused("viewer \x1b[2J", :bad_viewer_name)
