@@ -36,4 +36,5 @@
 - A new page or edition starts out concealed. Dialing the page on the screen conceals it again, and counts as a page that was ready.
 - Double height does nothing in the header or on the last row.
 - Viewers are printed one after another, in the script's order. Each `viewer` line has its own receiver, even if the name is repeated.
+- A station's name that runs past 26 cells gets the message about those 26, however long it is. A bad tag or character within the 26 is reported first, as it is within a row's 40.
 - A second `station` line, or a second `links` line in an edition, replaces the first.

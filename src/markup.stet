@@ -25,10 +25,11 @@ table Tag       | byte: u8 {
   release       | codes.release
 }
 
-pub fn to_bytes(text: Str) -> List<u8> {
+// A caller that has less room than a row should catch `too_wide`, whose message is about rows.
+pub fn to_bytes(text: Str, room: Size = columns) -> List<u8> {
   var bytes = List<u8>(), open_tag: Text? = none
   for char in text.trim_end().chars {
-    if bytes.size == columns { fail Problem.too_wide }
+    if bytes.size == room { fail Problem.too_wide }
     if edit open_tag is some(tag) {
       if char != '}' {
         tag.push_char(char)

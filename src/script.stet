@@ -107,8 +107,7 @@ fn Parser.read_line(edit self, bytes: [u8]) {
 const blanks = ascii_set(" \t")
 
 fn Parser.name_station(edit self, text: Str) {
-  @name = markup.to_bytes(text)
-  if @name.size > max_name_size { fail Problem.long_name }
+  @name = markup.to_bytes(text, room: max_name_size) catch :too_wide { fail Problem.long_name }
   @section = :top
 }
 
