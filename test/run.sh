@@ -44,3 +44,6 @@ for script in in long; do
     expect_text err 'carousel: the output is incomplete: "standard output": the disk is full'
   done
 done
+
+expect_exit 3 onto_full_disk "$PROGRAM" --help
+expect_text err 'carousel: the output is incomplete: "standard output": the disk is full'
