@@ -24,6 +24,9 @@ Options is cli.Cli { file as "FILE", show as "--show" }
 type Show = screens | waits | schedule
 
 fn main() -> u8 {
+  // Nothing is printed through Console, even by a library, since it can't report lost output.
+  claim Console.print never called and Console.line never called
+
   options = cli.read<Options>("carousel") catch e { return cli.report(e) }
   input = io.reader_or_stdin(options.file?.path()).read_all() catch e {
     return report_error(2, "{e}")
