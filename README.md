@@ -10,7 +10,7 @@ A toy television text service. A transmitter sends a magazine of pages around a 
 
 With no file, it reads standard input. `--plain` leaves out the color. `--rows` is how many rows fit between two frames (1 to 16, and 4 by default), and `--repeats` is how many spare turns the loop has for popular pages (up to 100,000, and twice the number of pages by default). Pictures need a terminal that can draw Unicode's 2 by 3 blocks, such as 🬕🬹🬨.
 
-It exits with 1 for a mistake in the script, 2 for a bad option or a file that can't be read, and 3 if some of its report was lost, as on a full disk. If the reader of a pipe goes away, it ends quietly with 141.
+It exits with 1 for a mistake in the script, 2 for a bad option or a file that can't be read, and 3 if some of its report or its help was lost, as on a full disk. If the reader of a pipe goes away, it ends quietly with 141.
 
 ## A station's script
 

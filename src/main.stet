@@ -27,7 +27,11 @@ fn main() -> u8 {
   // Nothing is printed through Console, even by a library, since it can't report lost output.
   claim Console.print never called and Console.line never called
 
-  options = cli.read<Options>("carousel") catch e { return cli.report(e) }
+  options = cli.read<Options>("carousel", prints_help: false) catch e {
+    if e.reason is not :help { return cli.report(e) }
+    return print(write => for line in e.help { write("{line}\n") })
+  }
+
   input = io.reader_or_stdin(options.file?.path()).read_all() catch e {
     return report_error(2, "{e}")
   }
@@ -40,11 +44,16 @@ fn main() -> u8 {
   spare = options.repeats else (2 * magazine.pages.size)
   air = Transmitter(magazine, spare, options.rows)
   look: Look = if options.plain { :plain } else { :colored }
-  io.with_stdout(write => match options.show {
+  print(write => match options.show {
     :screens => report.write_viewings(air, viewers, look, write)
     :waits => report.write_viewings(air, viewers, none, write)
     :schedule => write(report.describe_loop(air))
-  }) catch e {
+  })
+}
+
+// Prints what `fill` writes on standard output, and returns the exit code.
+fn print(fill: fn(fn([u8]) fails io.Error) fails io.Error) -> u8 {
+  io.with_stdout(fill) catch e {
     return report_error(3, "the output is incomplete: {e.text()}")
   }
 

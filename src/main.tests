@@ -218,9 +218,18 @@ test "each kind of failure has its exit code" with scenarios {
   })
 }
 
+test "the help is printed whole, on standard output" with scenarios {
+  with_tool(() => {
+    result = run_command(each("--help", "-h", "in --plain --help"))
+    expect result.exit_code == 0 and result.stderr == ""
+    expect result.stdout.starts_with("usage: carousel [options] [FILE]\nBroadcasts a magazine")
+    expect result.stdout.ends_with("\n  -h, --help\n")
+  })
+}
+
 test "a reader that goes away ends the tool with 141" with scenarios {
   with_tool(() => {
-    process = start_command("in")
+    process = start_command(each("in", "--help"))
     process.close_output()
     expect process.wait_for_exit(1m) == 141
   })
