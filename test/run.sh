@@ -47,3 +47,12 @@ done
 
 expect_exit 3 onto_full_disk "$PROGRAM" --help
 expect_text err 'carousel: the output is incomplete: "standard output": the disk is full'
+
+# A pipe whose reader has gone ends it quietly, even if whoever started it ignores SIGPIPE.
+mkfifo pipe
+onto_closed_pipe() { (trap '' PIPE; exec 3<> pipe > pipe 3<&-; exec "$@"); }
+
+for argument in in long --help; do
+  expect_exit 141 onto_closed_pipe "$PROGRAM" "$argument"
+  [ ! -s err ] || { echo "$argument: expected no message, but got: $(cat err)"; exit 1; }
+done
