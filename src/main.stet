@@ -54,6 +54,7 @@ fn main() -> u8 {
 // Prints what `fill` writes on standard output, and returns the exit code.
 fn print(fill: fn(fn([u8]) fails io.Error) fails io.Error) -> u8 {
   io.with_stdout(fill) catch e {
+    if e.reason is :closed { return 141 }  // The reader went away, and SIGPIPE is ignored.
     return report_error(3, "the output is incomplete: {e.text()}")
   }
 
