@@ -1,23 +1,18 @@
 # Notes
 
-## Open questions
-- **Does the page that's being assembled count as one of a receiver's four?** We assume that it does. So a new edition of the page being read is put together in another of the four, which can cost a page that was caught ahead.
-- **How does popularity turn into repeats?** We assume a loop of fixed length: each page has one turn, and the spare turns are shared in proportion to popularity. So a very popular page can't stretch the loop, and keep the others' readers waiting.
-- **How evenly must repeats be spread?** We assume that plain stride scheduling is enough, though pages with different strides bunch up in the middle of a long loop. With 800 pages whose popularity is a million over their rank, the top page waits at most 5s by default, but 22s with `--repeats 100000`, where even gaps would give about 2s. Starting each stride at a different point would bring that back to 5s, and would change the order of most loops.
-- **Should a page that isn't in the magazine take up room?** We assume so, since a receiver can't know. After a viewer dials one, only two pages are caught ahead until they dial again. A receiver could give up after a loop.
-- **Should a script be refused if some of it can't be seen?** We assume not, as in real teletext. A `|` row under a double-height one is hidden, and the tags in a station's name run on into the clock, which a cyan background hides.
-
 ## Rules that must always hold
 1. Every page is sent at least once in each full loop, however unpopular.
 2. I never see rows from two editions of a page together, or half a page.
 3. Catching pages ahead never discards the one that I'm reading.
 4. If I dial a page that's in the magazine, I get that page within one loop and one turn, and the wait that's printed is the wait that I had.
 5. A page is never sent less often than a less popular one, and its repeats are spread around the loop.
-6. Nobody cheats: only the set number of rows goes between two frames, and a receiver holds at most four pages.
+6. Nobody cheats: only the set number of rows goes between two frames, and a receiver holds at most four pages, counting the one that's being assembled.
 7. If I leave the digits alone for more than 3 seconds, and then type a page's number with no gap over 3 seconds, that's the page I dial, whatever I typed before.
 8. A key dials only the page that it asks for, and nothing else dials.
 
 ## Other rules that a user would notice
+- Popularity shares out a fixed number of spare turns, so a very popular page can't stretch the loop.
+- The loop's order is that of plain stride scheduling, even where that bunches up a long loop's repeats.
 - If every page has popularity 0, the spare turns aren't used. Where equally popular pages can't share them evenly, the lower numbers get the odd ones.
 - Every page is on the air from the start, and takes a whole turn, however few rows it has.
 - An edition goes out from the first turn of its page that starts at or after its time. One that's replaced before then is never sent.
@@ -28,12 +23,13 @@
 - Dialing the page that's being waited for doesn't restart the wait. Dialing another gives it up, and that time still counts toward "waited" and "longest".
 - A page that's already in the receiver is shown at once, even if a newer edition hasn't come around yet. Its header has the time that it was sent.
 - Pages that are no longer wanted stay in the receiver, and are kept up to date, until their room is needed.
-- A new edition is put together in an empty slot, if there's one. In a full receiver, a page that isn't on the screen gives up its own, so dialing it during that turn means waiting for the rest of it.
+- A new edition is put together in an empty slot, if there's one. In a full receiver, a page that isn't on the screen gives up its own, so dialing it during that turn means waiting for the rest of it. A new edition of the page being read takes another slot, which can cost a page that was caught ahead.
 - The color keys, up and down follow the page on the screen, even while another is being waited for. Up and down skip numbers that have no page, and wrap around.
 - A leading 0 or 9 is ignored, and any key but a digit abandons a half-typed number.
 - Forgetting a half-typed number prints nothing, and leaves the screen, any wait and the pages being caught as they were.
-- A page that isn't in the magazine is reported at once, counts as no wait, and leaves the old page on the screen. A link may lead to one, and a receiver, which can't know, keeps room for it.
+- A page that isn't in the magazine is reported at once, counts as no wait, and leaves the old page on the screen. A link may lead to one, and a receiver, which can't know, keeps room for it. So after a viewer dials one, only two pages are caught ahead until they dial again.
 - A new page or edition starts out concealed. Dialing the page on the screen conceals it again, and counts as a page that was ready.
+- A script isn't refused because some of it can't be seen.
 - Double height does nothing in the header or on the last row.
 - Viewers are printed one after another, in the script's order. Each `viewer` line has its own receiver, even if the name is repeated.
 - A station's name that runs past 26 cells gets the message about those 26, however long it is. A bad tag or character within the 26 is reported first, as it is within a row's 40.

@@ -61,6 +61,10 @@ Each tag is a teletext control byte. It takes up one cell, and lasts to the end 
 | `{hold}` `{release}` | Fill the cells that tags take up with the latest block |
 | `{7b}` | Any byte below 80, in hex. This one is `{` |
 
+A script isn't refused because some of it can't be seen, so watch for two things:
+- A `|` row under a double-height one is hidden. Leave an empty `|` there.
+- The tags in a station's name run on into the clock. The clock is cyan, so a cyan background hides it, unless the name ends with `{no-background}`.
+
 ## How it works
 There are 25 frames a second, and a page's turn takes 25 rows: a header, 23 rows of text and its links. Every page has one turn in the loop, the spare turns are shared in proportion to popularity, and stride scheduling spreads them out.
 
