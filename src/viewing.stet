@@ -74,8 +74,6 @@ spec fn half_typed(presses: [Press], count: Int) -> List<Digit> {
 proof fn pause_starts_afresh(presses: [Press], last: Int) {
   claim if page_typed_afresh(presses, last) is some(page) {
     half_typed(presses, last) == [page / 100, page / 10 % 10]
-  } by {
-    unfold half_typed(presses, last) 3
   }
 }
 
@@ -137,7 +135,6 @@ fn Session.listen<E>(
   while @tick < until {
     invariant @is_tuned_to(air) and @is_on_time(air) and @tick <= until
     invariant @wait is none or @wait == old @wait
-    invariant @set.digits == (old @set).digits and @set.last_digit_at == (old @set).last_digit_at
 
     if not @set.is_catching() { @tick = @next_wanted(air, until) }
     if @tick < until { @hear_next(air, notice) }
