@@ -1,6 +1,6 @@
 // The pages that a station has to send.
 import ./codes { Row, screen_rows }
-import ./packet { PageNumber }
+import ./packet { PageNumber, max_subpages }
 import ./schedule { Popularity }
 
 // Hundredths of a second since the station went on the air.
@@ -11,9 +11,15 @@ pub const max_seconds = 1_000_000_000_000
 
 pub const body_rows = screen_rows - 1
 
-pub data Edition { from: Time, body: [Row; body_rows], links: Row }
+pub type Body = [Row; body_rows]
 
-pub data Page { number: PageNumber, popularity: Popularity, editions: List<Edition> }
+pub data Edition { from: Time, subpages: List<Body>, links: Row }
+  where 1 <= subpages.size <= max_subpages
+
+// How long each of a page's subpages stays on the air, which is from 1 to 600 seconds.
+pub type Dwell = Int where 100 <= it <= 60_000
+
+pub data Page { number: PageNumber, popularity: Popularity, dwell: Dwell, editions: List<Edition> }
   where editions.size > 0 and editions[0].from == 0,
     every i in 1..editions.size { editions[i - 1].from < editions[i].from }
 

@@ -10,6 +10,8 @@ pub const packets_per_page = links_row + 1
 
 pub type RowNumber = Int where 0 <= it < packets_per_page
 
+pub const max_subpages = 99
+
 // A page's editions are counted from 0.
 pub data Stamp { page: PageNumber, edition: Size }
 

@@ -38,10 +38,12 @@ pub fn Station.on_air(self) -> Transmitter {
         if target is some(page) { packet.write_link(edit links, Link.all[key], page) }
       }
 
-      editions.push(Edition { from, body, links })
+      editions.push(Edition { from, subpages: [body], links })
     }
 
-    if not editions.is_empty() { pages.push(Page { number, popularity, editions }) }
+    if not editions.is_empty() {
+      pages.push(Page { number, popularity, dwell: 800, editions })
+    }
   }
 
   Transmitter(Magazine { name: copy "TEST".bytes, pages }, @spare, @rows_per_frame)

@@ -1,9 +1,11 @@
 // Reads a station's script: its pages, their editions, and its viewers' presses. README.md
 // describes the format.
 import ./codes
-import ./magazine { Edition, Magazine, Page, Time, body_rows, max_name_size, max_seconds }
+import ./magazine {
+  Body, Dwell, Edition, Magazine, Page, Time, body_rows, max_name_size, max_seconds,
+}
 import ./markup
-import ./packet { Link, PageNumber }
+import ./packet { Link, PageNumber, max_subpages }
 import ./receiver { Key }
 import ./schedule { Popularity }
 import ./screen
@@ -19,15 +21,19 @@ table Problem      | message: Str {
   not_utf8         | "the line isn't UTF-8"
   unknown_line     | "expected station, page or viewer, or a line that belongs under one"
   long_name        | "a station's name has room for 26 cells"
-  bad_page_line    | "expected `page NUMBER`, and then `popularity COUNT`, `at SECONDS` or nothing"
+  bad_page_line    | "expected `page N [popularity COUNT] [every SECONDS]` or `page N at SECONDS`"
   bad_page_number  | "a page number is from 100 to 899"
   bad_popularity   | "a popularity is a whole number, from 0 to 2^63 - 1"
   bad_time         | "a time is under a trillion seconds, to two places at most, as in 12.25"
+  bad_dwell        | "`every` takes from 1 to 600 seconds, to two places at most"
+  edition_dwell    | "`every` goes on a page's first line, and is for all its editions"
   repeated_page    | "this page is already there. For a new edition, add `at SECONDS`"
   no_first_edition | "a page's first edition has to come first, and has no `at`"
   early_edition    | "an edition has to be later than the one before it"
   bad_links        | "expected up to four pages, for red, green, yellow and blue, or - for none"
   too_many_rows    | "a page has only 23 rows"
+  stray_next       | "`next` belongs under a page"
+  too_many_nexts   | "an edition has at most 99 subpages"
   no_picture       | "pixels need a `picture` line above them"
   bad_viewer_name  | "a viewer needs a name, with no control characters"
   bad_key          | "expected keys: digits, red, green, yellow, blue, up, down or reveal"
@@ -36,7 +42,7 @@ table Problem      | message: Str {
 
 data Picture { margin: List<u8>, lines_drawn: Size = 0 }
 
-// The edition that's being written, which is the last one of its page.
+// The subpage that's being written, which is the last one of its page's last edition.
 data Desk {
   page: PageNumber,
   rows_used: Size = 0,
@@ -44,7 +50,10 @@ data Desk {
   picture: Picture? = none,
 }
 
-data Draft { popularity: Popularity, editions: List<Edition> }
+data Draft { popularity: Popularity, dwell: Dwell, editions: List<Edition> }
+
+const default_dwell: Dwell = 800
+const blank_body: Body = [codes.blank_row; body_rows]
 
 type Section = top | page(Desk) | viewer
 
@@ -76,7 +85,8 @@ pub fn parse(input: [u8]) -> Script fails Mistake {
 
   var pages = List<Page>()
   for page, draft in take drafts {
-    pages.push(Page { number: page, popularity: draft.popularity, editions: draft.editions })
+    Draft { popularity, dwell, editions } = take draft
+    pages.push(Page { number: page, popularity, dwell, editions })
   }
 
   pages.sort_by(page => page.number)
@@ -93,6 +103,7 @@ fn Parser.read_line(edit self, bytes: [u8]) {
     "station" => @name_station(rest)
     "page" => @start_page(rest)
     "viewer" => @start_viewer(rest)
+    "next" if rest.is_empty() => @start_subpage()
     else => match edit @section {
       :page(desk) => {
         edit draft = @drafts.get(desk.page) else panic("the desk's page has a draft")
@@ -117,34 +128,53 @@ fn Parser.start_page(edit self, text: Str) {
   match words[1..] {
     [] => @add_page(page, popularity: 1)
     ["popularity", count] => @add_page(page, parse_popularity(count))
+    ["every", time] => @add_page(page, popularity: 1, dwell: parse_dwell(time))
+    ["popularity", count, "every", time] =>
+      @add_page(page, parse_popularity(count), parse_dwell(time))
     ["at", time] => @add_edition(page, parse_time(time))
+    ["at", _, "every", _] => fail Problem.edition_dwell
     else => fail Problem.bad_page_line
   }
 
   @section = :page(Desk { page })
 }
 
-fn Parser.add_page(edit self, page: PageNumber, popularity: Popularity) {
+fn Parser.add_page(
+  edit self,
+  page: PageNumber,
+  popularity: Popularity,
+  dwell: Dwell = default_dwell,
+) {
   if @drafts.has(page) { fail Problem.repeated_page }
-  first = Edition { from: 0, body: [codes.blank_row; body_rows], links: packet.no_links }
-  @drafts[page] = Draft { popularity, editions: [first] }
+  first = Edition { from: 0, subpages: [blank_body], links: packet.no_links }
+  @drafts[page] = Draft { popularity, dwell, editions: [first] }
 }
 
-// A new edition starts with blank rows, and with the links of the one before.
+// A new edition starts with one blank subpage, and with the links of the one before.
 fn Parser.add_edition(edit self, page: PageNumber, from: Time) {
   edit draft = @drafts.get(page) else fail Problem.no_first_edition
   before = draft.editions[draft.editions.size - 1]
   if from <= before.from { fail Problem.early_edition }
   links = before.links
-  draft.editions.push(Edition { from, body: [codes.blank_row; body_rows], links })
+  draft.editions.push(Edition { from, subpages: [blank_body], links })
+}
+
+fn Parser.start_subpage(edit self) {
+  :page(Desk { page, .. }) = @section else fail Problem.stray_next
+  edit draft = @drafts.get(page) else panic("the desk's page has a draft")
+  edit edition = draft.editions[draft.editions.size - 1]
+  if edition.subpages.size == max_subpages { fail Problem.too_many_nexts }
+  edition.subpages.push(blank_body)
+  @section = :page(Desk { page })
 }
 
 fn Desk.read_line(edit self, edit edition: Edition, line: Str, word: Str, rest: Str) {
+  last = edition.subpages.size - 1
   if line.strip_prefix("|") is some(text) {
     @picture = none
-    @add_row(edit edition, markup.to_bytes(text))
+    @add_row(edit edition.subpages[last], markup.to_bytes(text))
   } else if line.strip_prefix(":") is some(pixels) {
-    @add_pixels(edit edition, pixels)
+    @add_pixels(edit edition.subpages[last], pixels)
   } else if word == "picture" {
     @picture = Picture { margin: markup.picture_margin(rest) }
   } else if word == "links" {
@@ -154,23 +184,23 @@ fn Desk.read_line(edit self, edit edition: Edition, line: Str, word: Str, rest: 
   }
 }
 
-fn Desk.add_row(edit self, edit edition: Edition, bytes: [u8]) {
+fn Desk.add_row(edit self, edit body: Body, bytes: [u8]) {
   if @rows_used == body_rows { fail Problem.too_many_rows }
   row = markup.to_row(bytes)
-  edition.body[@rows_used] = row
+  body[@rows_used] = row
   @rows_used += 1
   @is_next_covered = not @is_next_covered and screen.is_tall(row)
 }
 
-fn Desk.add_pixels(edit self, edit edition: Edition, pixels: Str) {
+fn Desk.add_pixels(edit self, edit body: Body, pixels: Str) {
   picture = @picture else fail Problem.no_picture
   line = picture.lines_drawn % 3
   if line == 0 {
-    if @is_next_covered { @add_row(edit edition, []) }
-    @add_row(edit edition, picture.margin)
+    if @is_next_covered { @add_row(edit body, []) }
+    @add_row(edit body, picture.margin)
   }
 
-  markup.draw_pixels(edit edition.body[@rows_used - 1], picture.margin.size, line, pixels)
+  markup.draw_pixels(edit body[@rows_used - 1], picture.margin.size, line, pixels)
   @picture = Picture { ..picture, lines_drawn: picture.lines_drawn + 1 }
 }
 
@@ -219,6 +249,11 @@ fn parse_page(word: Str) -> PageNumber {
 
 fn parse_popularity(word: Str) -> Popularity {
   word.parse_digits(10) else fail Problem.bad_popularity
+}
+
+fn parse_dwell(word: Str) -> Dwell {
+  time = parse_time(word) catch _ { fail Problem.bad_dwell }
+  Dwell.of(time) else fail Problem.bad_dwell
 }
 
 fn parse_time(word: Str) -> Time {

@@ -32,10 +32,11 @@ test "a script with one of everything" {
   expect (front.number, front.popularity, other.number, other.popularity) == (100, 7, 300, 1)
 
   [first, second] = front.editions else panic("expected two editions")
-  expect first.body[..4] == [row(`{red-blocks}🬕`), row(`{red-blocks}🬁`), row(" after"), row("")]
+  expect first.subpages[0][..4]
+    == [row(`{red-blocks}🬕`), row(`{red-blocks}🬁`), row(" after"), row("")]
   expect Link.all[..4].map(link => packet.read_link(first.links, link)) == [300, none, 899, none]
   expect second.from == 150 and second.links == first.links
-  expect second.body[..2] == [row("second"), row("")]
+  expect second.subpages[0][..2] == [row("second"), row("")]
 
   [ann] = script.viewers else panic("expected one viewer")
   expect ann.name == "Ann Lee"
@@ -46,19 +47,66 @@ test "a script with one of everything" {
 
 test "a picture's lines of pixels go from top to bottom" {
   script = parse("page 100\npicture \{red-blocks}\n:#\n:..#\n:....#\n:#\n:..#")
-  expect script.magazine.pages[0].editions[0].body[..2]
+  expect script.magazine.pages[0].editions[0].subpages[0][..2]
     == [row(`{red-blocks}🬀🬃🬏`), row(`{red-blocks}🬀🬃`)]
 }
 
 fn picture_row_under(rows: Str) -> Int? {
   script = parse("page 100\n{rows}\npicture \{red-blocks}\n:#")
-  script.magazine.pages[0].editions[0].body.find(row(`{red-blocks}🬀`))
+  script.magazine.pages[0].editions[0].subpages[0].find(row(`{red-blocks}🬀`))
 }
 
 test "a picture skips a row that's covered, and no other" {
   expect picture_row_under(`|{double}a`) == 2
   expect picture_row_under(`|{double}a` + each("\n|", "\n|\{double}a")) == 2
   expect picture_row_under(`|{double}{normal}a`) == 1
+}
+
+test "each subpage has its own rows, and they share their edition's links" {
+  script = parse(
+    """
+      page 100
+      \{rows}
+      next
+      links 200
+      next
+      \{rows}
+      page 100 at 5
+      |later
+      """.replace("\{rows}", "|full\n".repeat(23))
+  )
+  [first, second] = script.magazine.pages[0].editions else panic("expected two editions")
+  expect first.subpages == [[row("full"); 23], [row(""); 23], [row("full"); 23]]
+  expect packet.read_link(first.links, :red) == 200
+  expect second.subpages.size == 1 and second.links == first.links
+}
+
+test "a picture and double height end with their subpage" {
+  script = parse("page 100\n|\{double}a\nnext\npicture \{red-blocks}\n:#")
+  expect script.magazine.pages[0].editions[0].subpages[1][0] == row(`{red-blocks}🬀`)
+  expect_refused("picture \{red-blocks}\n:#\nnext\n:#", :no_picture)
+}
+
+test "each edition can have 99 subpages" {
+  nexts = "next\n".repeat(98)
+  page = parse("page 100\n{nexts}page 100 at 1\n{nexts}").magazine.pages[0]
+  expect page.editions.map(edition => edition.subpages.size) == [99, 99]
+  expect_refused("{nexts}next", :too_many_nexts)
+}
+
+test "a subpage's time is 8 seconds, unless the page's first line gives another" {
+  script = parse("page 100\npage 101 every 1\npage 102 every 600\npage 103 popularity 5 every 12.5")
+  expect script.magazine.pages.map(page => (page.popularity, page.dwell))
+    == [(1, 800), (1, 100), (1, 60_000), (5, 1250)]
+}
+
+test "mistakes in subpages" {
+  expect_refused(each("viewer a", "station TV") + "\nnext", :stray_next)
+  expect parse("next\npage 100") fails Mistake { line: 1, .. }
+  expect_refused("next page", :unknown_line)
+  expect_refused("page 101 every " + each("0", "0.99", "600.01", "1.234", "-1", "soon"), :bad_dwell)
+  expect_refused("page 101 " + each("every", "every 2 popularity 1"), :bad_page_line)
+  expect_refused("next\npage 100 at 5 every 2", :edition_dwell)
 }
 
 // A line of pixels in a picture that's one cell wide. Its bits are the left and the right pixel.
@@ -72,7 +120,7 @@ fn spelled(tags: [SampleTag]) -> Text { tags.first_items(3).map(tag => "\{{tag.n
 // The lines of pixels that a viewer sees, from the top, with the stretched ones counted once.
 fn strokes_on_screen(edition: Edition) -> List<u8> {
   var strokes = List<u8>(), stretched = 0
-  screen.decode(number => edition.body.get(number - 1) else codes.blank_row, false, line => {
+  screen.decode(number => edition.subpages[0].get(number - 1) else codes.blank_row, false, line => {
     for cell in line {
       :joined(pattern) | :separated(pattern) = cell.glyph else continue
       if pattern == 0 { continue }
@@ -170,7 +218,7 @@ test "a name or a row of any width fits, or is refused with its own limit" (
   }
 
   if width <= 40 {
-    expect parse("page 100\n|{text}  ").magazine.pages[0].editions[0].body[0] == row(text)
+    expect parse("page 100\n|{text}  ").magazine.pages[0].editions[0].subpages[0][0] == row(text)
   } else {
     expect parse("page 100\n|{too_long}") fails Mistake {
       line: 2,

@@ -188,7 +188,7 @@ pub spec fn is_from(magazine: Magazine, sent: Packet) -> Bool {
   any position, page in pages {
     page.number == sent.stamp.page
       and page.editions.get(sent.stamp.edition) is some(edition)
-      and (if header_row < sent.row < links_row { sent.bytes == edition.body[sent.row - 1] })
+      and (if header_row < sent.row < links_row { sent.bytes == edition.subpages[0][sent.row - 1] })
       and if sent.row == links_row {
         every link: Link {
           packet.read_link(sent.bytes, link) == match link {
@@ -221,7 +221,7 @@ pub fn Transmitter.packet_at(self, tick: Tick) -> Packet {
   bytes = match row {
     packet.header_row => header(page.number, @magazine.name, started)
     packet.links_row => @with_neighbors(page.editions[edition].links, position)
-    else => page.editions[edition].body[row - 1]
+    else => page.editions[edition].subpages[0][row - 1]
   }
 
   Packet { stamp: Stamp { page: page.number, edition }, row, bytes }
