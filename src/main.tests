@@ -218,6 +218,21 @@ test "each kind of failure has its exit code" with scenarios {
   })
 }
 
+test "a mistake in a script with subpages is reported with its line" with scenarios {
+  with_tool(() => {
+    expect run_command("", input: "page 100\nnext\npage 100 at 5 every 2\nnext\n")
+      == CommandResult {
+        exit_code: 1,
+        stderr: "carousel: line 3: `every` goes on a page's first line, for all its editions\n",
+      }
+
+    expect run_command("", input: "viewer Ann\n604800.01 100\npage 100\nnext\n") == CommandResult {
+      exit_code: 1,
+      stderr: "carousel: line 2: with `next` in a script, no time can be over 604800 seconds\n",
+    }
+  })
+}
+
 test "the help is printed whole, on standard output" with scenarios {
   with_tool(() => {
     result = run_command(each("--help", "-h", "in --plain --help"))

@@ -26,10 +26,11 @@ table Problem      | message: Str {
   bad_popularity   | "a popularity is a whole number, from 0 to 2^63 - 1"
   bad_time         | "a time is under a trillion seconds, to two places at most, as in 12.25"
   bad_dwell        | "`every` takes from 1 to 600 seconds, to two places at most"
-  edition_dwell    | "`every` goes on a page's first line, and is for all its editions"
+  edition_dwell    | "`every` goes on a page's first line, for all its editions"
   repeated_page    | "this page is already there. For a new edition, add `at SECONDS`"
   no_first_edition | "a page's first edition has to come first, and has no `at`"
   early_edition    | "an edition has to be later than the one before it"
+  after_week       | "with `next` in a script, no time can be over 604800 seconds"
   bad_links        | "expected up to four pages, for red, green, yellow and blue, or - for none"
   too_many_rows    | "a page has only 23 rows"
   stray_next       | "`next` belongs under a page"
@@ -52,6 +53,9 @@ data Desk {
 
 data Draft { popularity: Popularity, dwell: Dwell, editions: List<Edition> }
 
+// The latest time for a press or an edition, in a script that has subpages.
+const week: Time = 60_480_000
+
 const default_dwell: Dwell = 800
 const blank_body: Body = [codes.blank_row; body_rows]
 
@@ -62,10 +66,13 @@ type Parser {
   drafts: Map<PageNumber, Draft> = Map(),
   viewers: List<Viewer> = [],
   section: Section = :top,
+  has_subpages: Bool = false,
+  latest: Time = 0,  // The time of the latest press or edition.
 }
 
 pub fn parse(input: [u8]) -> Script fails Mistake {
   var parser = Parser {}, number = 0
+  var first_late_line: Size? = none
   for line in (input.strip_prefix("\u{feff}") else input).split('\n') {
     number += 1
     parser.read_line(line) catch e {
@@ -75,6 +82,12 @@ pub fn parse(input: [u8]) -> Script fails Mistake {
       }
 
       fail Mistake { line: number, message }
+    }
+
+    // The `next` that makes a late line a mistake may come before it or after it.
+    if parser.latest > week and first_late_line is none { first_late_line = number }
+    if parser.has_subpages and first_late_line is some(late) {
+      fail Mistake { line: late, message: Problem.after_week.message }
     }
   }
 
@@ -109,7 +122,11 @@ fn Parser.read_line(edit self, bytes: [u8]) {
         edit draft = @drafts.get(desk.page) else panic("the desk's page has a draft")
         desk.read_line(edit draft.editions[draft.editions.size - 1], line, word, rest)
       }
-      :viewer if line[0].is_digit() => @viewers[@viewers.size - 1].add_presses(word, rest)
+      :viewer if line[0].is_digit() => {
+        time = parse_time(word)
+        @viewers[@viewers.size - 1].add_presses(time, rest)
+        @latest = max(@latest, time)
+      }
       else => fail Problem.unknown_line
     }
   }
@@ -157,6 +174,7 @@ fn Parser.add_edition(edit self, page: PageNumber, from: Time) {
   if from <= before.from { fail Problem.early_edition }
   links = before.links
   draft.editions.push(Edition { from, subpages: [blank_body], links })
+  @latest = max(@latest, from)
 }
 
 fn Parser.start_subpage(edit self) {
@@ -165,6 +183,7 @@ fn Parser.start_subpage(edit self) {
   edit edition = draft.editions[draft.editions.size - 1]
   if edition.subpages.size == max_subpages { fail Problem.too_many_nexts }
   edition.subpages.push(blank_body)
+  @has_subpages = true
   @section = :page(Desk { page })
 }
 
@@ -213,8 +232,7 @@ fn Parser.start_viewer(edit self, name: Str) {
   @section = :viewer
 }
 
-fn Viewer.add_presses(edit self, seconds: Str, keys: Str) {
-  time = parse_time(seconds)
+fn Viewer.add_presses(edit self, time: Time, keys: Str) {
   if @presses.last() is some(last) and time < last.time { fail Problem.early_press }
   if keys.is_empty() { fail Problem.bad_key }
   for word in keys.words() {

@@ -109,6 +109,20 @@ test "mistakes in subpages" {
   expect_refused("next\npage 100 at 5 every 2", :edition_dwell)
 }
 
+test "only a script with subpages has to end within a week" {
+  expect parse("page 100\nnext\npage 100 at 604800\nviewer a\n604800 100") succeeds
+  expect parse("page 100 every 5\npage 100 at 604801\nviewer a\n604801 100") succeeds
+  expect_refused("next\n" + each("page 100 at 604800.01", "viewer a\n604800.01 100"), :after_week)
+}
+
+test "the first late line is the mistake, even if the `next` comes after it" {
+  late = each("page 100\npage 100 at 604800.01", "viewer a\n604800.01 100")
+  expect parse("{late}\nviewer b\n700000 100\npage 200\nnext") fails Mistake {
+    line: 2,
+    message: Problem.after_week.message,
+  }
+}
+
 // A line of pixels in a picture that's one cell wide. Its bits are the left and the right pixel.
 type Stroke = u8 where 1 <= it <= 3
 
