@@ -42,7 +42,8 @@ fn main() -> u8 {
   }
 
   spare = options.repeats else (2 * magazine.pages.size)
-  air = Transmitter(magazine, spare, options.rows)
+  last_press = viewers.filter_map(viewer => viewer.presses.last()?.time).max() else 0
+  air = Transmitter(magazine, spare, options.rows, last_press)
   look: Look = if options.plain { :plain } else { :colored }
   print(write => match options.show {
     :screens => report.write_viewings(air, viewers, look, write)

@@ -12,8 +12,11 @@ pub type RowNumber = Int where 0 <= it < packets_per_page
 
 pub const max_subpages = 99
 
-// A page's editions are counted from 0.
-pub data Stamp { page: PageNumber, edition: Size }
+pub type Subpage = Int where 0 <= it < max_subpages
+pub type SubpageCount = Int where 1 <= it <= max_subpages
+
+// A page's editions are counted from 0, and so are an edition's subpages.
+pub data Stamp { page: PageNumber, edition: Size, subpage: Subpage = 0, subpages: SubpageCount = 1 }
 
 pub data Packet { stamp: Stamp, row: RowNumber, bytes: Row }
 

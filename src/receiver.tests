@@ -2,12 +2,13 @@ import ./packet { Stamp }
 import ./samples { SamplePage, sample_row }
 
 fn packet_of(page: PageNumber, edition: Size, row: Int, links: [PageNumber] = []) -> Packet {
-  var bytes = if row == 24 { packet.no_links } else { sample_row(page, edition, row) }
+  stamp = Stamp { page, edition }
+  var bytes = if row == 24 { packet.no_links } else { sample_row(stamp, row) }
   if row == 24 {
     for key, target in links { packet.write_link(edit bytes, Link.all[key], target) }
   }
 
-  Packet { stamp: Stamp { page, edition }, row, bytes }
+  Packet { stamp, row, bytes }
 }
 
 // Returns true if the screen changed.
@@ -218,7 +219,7 @@ test "whatever is heard, the page being read is whole and stays put" (steps: Lis
     }
 
     for row in 0..24 {
-      expect set.screen()?.packets[row].bytes == sample_row(page, edition, row)
+      expect set.screen()?.packets[row].bytes == sample_row(Stamp { page, edition }, row)
     }
   }
 }

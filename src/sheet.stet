@@ -8,7 +8,7 @@ pub type Sheet {
   pub readonly packets: [Packet; packets_per_page],
   pub readonly filled: Filled,
 }
-  // Every row that has arrived is in its own place, and is from the same edition of the same page.
+  // Every row that has arrived is in its own place, and is from the same subpage and edition.
   claim every row in 0..@filled { @packets[row].stamp == @stamp and @packets[row].row == row }
 
 pub fn Sheet.new(header: Packet) -> Sheet {
@@ -20,7 +20,7 @@ pub fn Sheet.new(header: Packet) -> Sheet {
 
 pub fn Sheet.is_complete(self) -> Bool { @filled == packets_per_page }
 
-// Keeps the packet if it's the next row of this edition, and ignores any other.
+// Keeps the packet if it's the next row of this subpage and edition, and ignores any other.
 pub fn Sheet.add(edit self, heard: Packet) {
   claim if heard.stamp == old @stamp and heard.row == old @filled {
     @filled == old @filled + 1 and @packets[heard.row] == heard and @stamp == old @stamp

@@ -2,7 +2,8 @@
 //
 // Packets are numbered from 0 by ticks, and every turn takes the same number of them. So what's on
 // the air at any tick can be worked out directly, without running through the ticks before it.
-part proofs/transmitter
+// Only the subpage depends on what came before, and rotation.stet works that out.
+part rotation, proofs/transmitter
 
 import ./codes { Color, Row }
 import ./magazine { Magazine, Page, Time }
@@ -22,6 +23,7 @@ pub type Transmitter {
   pub readonly order: List<Size>,  // The position in the magazine of each turn's page.
   pub readonly rows_per_frame: RowsPerFrame,
   turns: Map<PageNumber, Turns>,
+  bookmarks: List<List<Spell>> = [],  // For each page of the magazine.
 }
   // The loop has every page of the magazine in it.
   claim every page in 0..@magazine.pages.size { @order.has(page) }
@@ -56,10 +58,13 @@ spec fn is_index(index: Map<PageNumber, Turns>, pages: [Page], order: [Size]) ->
     }
 }
 
+// `last_press` only affects speed. A subpage is quick to find until then, or until its page's last
+// edition, and slower with each change after that.
 pub fn Transmitter.new(
   take magazine: Magazine,
   spare: schedule.Spare,
   rows_per_frame: RowsPerFrame,
+  last_press: Time,
 ) -> Transmitter {
   claim identical(result.magazine, old magazine) and result.rows_per_frame == rows_per_frame
   claim result.order == schedule.plan(result.magazine.pages.map(page => page.popularity), spare)
@@ -74,7 +79,9 @@ pub fn Transmitter.new(
     turns.get_or_insert(magazine.pages[page].number, Turns { page, in_loop: [] }).in_loop.push(turn)
   }
 
-  Transmitter { magazine, order, rows_per_frame, turns }
+  var air = Transmitter { magazine, order, rows_per_frame, turns }
+  air.bookmarks = air.magazine.pages.map(page => air.bookmark(page, until: last_press))
+  air
 }
 
 pub fn Transmitter.time_of(self, tick: Tick) -> Time {
@@ -181,14 +188,16 @@ pub spec fn Transmitter.is_stamp_of_turn(self, start: Int, stamp: Stamp) -> Bool
     }
 }
 
-// True if the packet has what the magazine has for its page, edition and row. Up and down lead to
-// the pages on either side. This doesn't say what's in a header.
+// True if the packet has what the magazine has for its page, edition, subpage and row. Up and down
+// lead to the pages on either side. This doesn't say what's in a header.
 pub spec fn is_from(magazine: Magazine, sent: Packet) -> Bool {
   pages = magazine.pages
   any position, page in pages {
     page.number == sent.stamp.page
       and page.editions.get(sent.stamp.edition) is some(edition)
-      and (if header_row < sent.row < links_row { sent.bytes == edition.subpages[0][sent.row - 1] })
+      and sent.stamp.subpages == edition.subpages.size
+      and edition.subpages.get(sent.stamp.subpage) is some(body)
+      and (if header_row < sent.row < links_row { sent.bytes == body[sent.row - 1] })
       and if sent.row == links_row {
         every link: Link {
           packet.read_link(sent.bytes, link) == match link {
@@ -208,7 +217,7 @@ pub fn Transmitter.packet_at(self, tick: Tick) -> Packet {
   // The whole turn is one edition of the page that the loop has there.
   claim @is_stamp_of_turn(tick - result.row, result.stamp)
 
-  // Its text and its links come from the edition that it's stamped with.
+  // Its text and its links come from the subpage and edition that it's stamped with.
   claim is_from(@magazine, result)
 
   row = tick % packets_per_page
@@ -217,14 +226,16 @@ pub fn Transmitter.packet_at(self, tick: Tick) -> Packet {
 
   // The edition is chosen as the turn starts. One that's published part way waits for the next.
   started = @time_of(tick - row)
-  edition = page.edition_at(started)
+  var stamp = first_subpage(page, started)
+  if stamp.subpages > 1 { stamp = @spell_at(position, tick - row).stamp }
+  edition = page.editions[stamp.edition]
   bytes = match row {
     packet.header_row => header(page.number, @magazine.name, started)
-    packet.links_row => @with_neighbors(page.editions[edition].links, position)
-    else => page.editions[edition].subpages[0][row - 1]
+    packet.links_row => @with_neighbors(edition.links, position)
+    else => edition.subpages[stamp.subpage][row - 1]
   }
 
-  Packet { stamp: Stamp { page: page.number, edition }, row, bytes }
+  Packet { stamp, row, bytes }
 }
 
 // Returns the first tick, from `from` on, that has the header of this page in a later edition than

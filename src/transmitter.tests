@@ -31,6 +31,51 @@ test "an edition that's published during a turn waits for the next" {
   expect [0, 24, 25, 49, 50].map(tick => air.packet_at(tick).stamp.edition) == [0, 0, 1, 1, 2]
 }
 
+// The subpage of each of the first turns, counted from 1. A turn takes 0.20 seconds.
+fn rotation_of(take drafts: List<samples.Draft>, turns: Int) -> Text {
+  air = on_air(drafts)
+  List.filled_by(turns, turn => "{air.packet_at(25 * turn).stamp.subpage + 1}").join("")
+}
+
+test "a subpage lasts until the first turn at or after the end of its time" {
+  expect rotation_of([draft(100, subpages: 3)], 17) == "11111222223333311"
+  expect rotation_of([draft(100, subpages: 2, dwell: 101)], 14) == "11111122222211"
+}
+
+test "a new edition carries on if it has as many subpages, and otherwise starts afresh" {
+  first = draft(100, subpages: 3)
+  expect rotation_of([first, draft(100, after: 139, subpages: 3)], 14) == "11111222223333"
+  expect rotation_of([first, draft(100, after: 139, subpages: 2)], 14) == "11111221111122"
+}
+
+test "an edition that's never sent doesn't disturb the rotation" {
+  unsent = draft(100, after: 129, subpages: 2)
+  expect rotation_of([draft(100, subpages: 3), unsent, draft(100, subpages: 3)], 12)
+    == "111112222233"
+}
+
+// The plain version goes through every turn, and keeps each page's last stamp and when it began.
+test "the rotation is that of a turn-by-turn run" (station: Station) {
+  air = station.on_air()
+  var latest = Map<PageNumber, (Stamp, Int)>()
+  for turn in 0..60 * station.rows_per_frame {
+    page = air.magazine.pages[air.order[turn % air.order.size]]
+    now = 25 * turn / station.rows_per_frame * 4
+    edition = page.editions.count(one => one.from <= now) - 1
+    subpages = page.editions[edition].subpages.size
+    var subpage = 0, since = now
+    if latest.get(page.number) is some((before, began)) and before.subpages == subpages {
+      is_up = now >= began + page.dwell
+      subpage = if is_up { (before.subpage + 1) % subpages } else { before.subpage }
+      if not is_up { since = began }
+    }
+
+    stamp = Stamp { page: page.number, edition, subpage, subpages }
+    expect air.packet_at(25 * turn).stamp == stamp and air.packet_at(25 * turn + 24).stamp == stamp
+    latest[page.number] = (stamp, since)
+  }
+}
+
 test "only the set number of rows goes between two frames" (station: Station, frame: u32) {
   air = station.on_air()
   first = air.tick_at(4 * Int(frame))
@@ -39,14 +84,19 @@ test "only the set number of rows goes between two frames" (station: Station, fr
 }
 
 test "any loop's worth of ticks sends every row of every page" (station: Station, start: u32) {
-  air = station.on_air()
+  expect_every_row(station.on_air(), Int(start) % 5000)
+
+  // Only a station without subpages can be watched for years.
+  drafts = station.drafts.map(one => samples.Draft { ..one, subpages: 1 })
+  expect_every_row(Station { ..station, drafts }.on_air(), start)
+}
+
+fn expect_every_row(air: Transmitter, start: Tick) {
   var sent = Set<(Int, Int)>()
   for offset in 0..air.order.size * 25 {
-    heard = air.packet_at(Int(start) + offset)
+    heard = air.packet_at(start + offset)
     sent.add((heard.stamp.page, heard.row))
-    if 0 < heard.row < 24 {
-      expect heard.bytes == sample_row(heard.stamp.page, heard.stamp.edition, heard.row)
-    }
+    if 0 < heard.row < 24 { expect heard.bytes == sample_row(heard.stamp, heard.row) }
   }
 
   expect sent.size == air.magazine.pages.size * 25

@@ -124,14 +124,17 @@ test "skipping ahead changes nothing" (station: Station, steps: List<Step>) {
   expect watched(air, steps.first_items(20)) == expected
 }
 
-test "every screen is one published edition, whole" (station: Station, steps: List<Step>) {
+test "every screen is one subpage of a published edition, whole" (
+  station: Station,
+  steps: List<Step>,
+) {
   air = station.on_air()
   watch(air, presses_for(steps), (time, _, set) => {
     sheet = set.screen() else return
-    Stamp { page, edition } = sheet.stamp
+    Stamp { page, edition, .. } = sheet.stamp
     expect air.magazine.pages.any(one => one.number == page and one.editions[edition].from <= time)
     for row in 1..24 {
-      expect sheet.packets[row].bytes == sample_row(page, edition, row)
+      expect sheet.packets[row].bytes == sample_row(sheet.stamp, row)
     }
   })
 }
@@ -167,5 +170,7 @@ test "whatever came before, a dialed page comes within a loop and a turn, and en
     or (last.event == :ready(page.number) and last.time == dialed_at)
   expect last.time - dialed_at <= 4 * (25 * (air.order.size + 1)).ceil_div(station.rows_per_frame)
   expect last.time - dialed_at <= air.wait_limit(page.number)
-  expect seen.last()?.screen == Stamp { page: page.number, edition: page.editions.size - 1 }
+  expect seen.last()?.screen is some(stamp)
+    and stamp.page == page.number
+    and stamp.edition == page.editions.size - 1
 }
