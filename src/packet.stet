@@ -18,6 +18,18 @@ pub type SubpageCount = Int where 1 <= it <= max_subpages
 // A page's editions are counted from 0, and so are an edition's subpages.
 pub data Stamp { page: PageNumber, edition: Size, subpage: Subpage = 0, subpages: SubpageCount = 1 }
 
+// True if a receiver that has `stored` would want this in its place: a later edition of the same
+// page, or another subpage of the same edition.
+pub fn Stamp.replaces(self, stored: Stamp) -> Bool {
+  claim result
+    == (@page == stored.page
+      and (@edition > stored.edition
+        or (@edition == stored.edition and @subpage != stored.subpage)))
+
+  if @page != stored.page { return false }
+  if @edition == stored.edition { @subpage != stored.subpage } else { @edition > stored.edition }
+}
+
 pub data Packet { stamp: Stamp, row: RowNumber, bytes: Row }
 
 // The keys that lead from one page to another.

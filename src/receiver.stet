@@ -1,7 +1,7 @@
 // A television's text decoder. It has room for four pages, counting the one on the screen and the
 // one that's being assembled, and it knows only what it has heard and what keys were pressed.
 import ./magazine { Time }
-import ./packet { Link, Packet, PageNumber, header_row }
+import ./packet { Link, Packet, PageNumber, Stamp, header_row }
 import ./sheet { Sheet }
 
 const room = 4
@@ -44,14 +44,14 @@ pub type Receiver {
   // Arriving rows go to an unfinished page, so never to the one on the screen.
   claim if @catching is some(slot) { @slots[slot] is some(sheet) and not sheet.is_complete() }
 
-  // A page is only held twice while a later edition of it is arriving.
+  // A page is only held twice while another subpage or a later edition of it is arriving.
   claim every a in 0..room {
     every b in 0..room {
       if a != b
           and @slots[a] is some(one)
           and @slots[b] is some(other)
           and one.stamp.page == other.stamp.page {
-        (a == @catching and one.stamp.edition > other.stamp.edition) or b == @catching
+        (a == @catching and one.stamp.replaces(other.stamp)) or b == @catching
       }
     }
   }
@@ -97,7 +97,7 @@ pub fn Receiver.new() -> Receiver {
 }
 
 pub fn Receiver.screen(self) -> read Sheet? {
-  // What's shown is every row of one edition of one page.
+  // What's shown is every row of one subpage of one edition of one page.
   claim if result is some(sheet) {
     every row in 0..packet.packets_per_page {
       sheet.packets[row].stamp == sheet.stamp and sheet.packets[row].row == row
@@ -202,19 +202,19 @@ pub fn Receiver.press(edit self, key: Key, time: Time) -> Response {
   }
 }
 
-// Takes in a packet, and returns true if that put a new page or edition on the screen.
+// Takes in a packet, and returns true if that put a new page, subpage or edition on the screen.
 pub fn Receiver.hear(edit self, heard: Packet) -> Bool {
   claim never allocates
   claim @dialed == old @dialed and @digits == old @digits and @last_digit_at == old @last_digit_at
   claim @history == old @history + [heard]
 
   // The page being read stays exactly as it is, unless it gives way to the page that the viewer
-  // dialed, or to a later edition of itself.
+  // dialed, or to another subpage or a later edition of itself.
   claim if not result { identical(@screen(), old @screen()) }
   claim if result {
     @screen() is some(now)
       and if old @screen() is some(before) and before.stamp.page == now.stamp.page {
-        now.stamp.edition > before.stamp.edition
+        now.stamp.replaces(before.stamp)
       } else {
         now.stamp.page == old @dialed
       }
@@ -263,7 +263,7 @@ pub fn Receiver.hear(edit self, heard: Packet) -> Bool {
     @is_revealed = false
   }
 
-  // The edition before is only let go now, so that there's always a whole one to read.
+  // The subpage or edition before is only let go now, so that there's always a whole one to read.
   for other in 0..room {
     if other != slot and @slots[other]?.stamp.page == page { @slots[other] = none }
   }
@@ -273,11 +273,11 @@ pub fn Receiver.hear(edit self, heard: Packet) -> Bool {
 
 pub fn Receiver.is_catching(self) -> Bool { @catching is not none }
 
-// Calls `visit` with each page that the receiver is listening for, and the edition of it that it
-// holds. Unless it's catching a page, it ignores all but the headers of these in later editions.
-pub fn Receiver.each_interest(self, visit: fn(PageNumber, Size?)) {
+// Calls `visit` with each page that the receiver is listening for, and the stamp of what it has of
+// that page. Unless it's catching a page, it ignores all but the headers that would replace these.
+pub fn Receiver.each_interest(self, visit: fn(PageNumber, Stamp?)) {
   for slot in @slots {
-    if slot is some(sheet) { visit(sheet.stamp.page, sheet.stamp.edition) }
+    if slot is some(sheet) { visit(sheet.stamp.page, sheet.stamp) }
   }
 
   for wish in @wishes() {
@@ -303,8 +303,8 @@ fn Receiver.hear_header(edit self, header: Packet) {
 
   page = header.stamp.page
   wishes = @wishes()
-  if @edition_held(page) is some(held) {
-    if header.stamp.edition <= held { return }
+  if @stamp_stored(page) is some(stored) {
+    if not header.stamp.replaces(stored) { return }
   } else if not wishes.has(page) {
     return
   }
@@ -330,9 +330,7 @@ fn Receiver.slot_with(self, page: PageNumber) -> Slot? {
   none
 }
 
-fn Receiver.edition_held(self, page: PageNumber) -> Size? {
-  @slots[try @slot_with(page)]?.stamp.edition
-}
+fn Receiver.stamp_stored(self, page: PageNumber) -> Stamp? { @slots[try @slot_with(page)]?.stamp }
 
 // The dialed page comes first. The rest are guesses at the next key: the same one as last time,
 // and then the links of the page on the screen in order.
@@ -371,7 +369,7 @@ fn Receiver.slot_for(self, page: PageNumber, wishes: Wishes) -> Slot {
   best
 }
 
-// From least to most: nothing, an old edition of the incoming page, a page that's no longer
+// From least to most: nothing, what the incoming page replaces, a page that's no longer
 // wanted, and then the wishes.
 fn worth(contents: Sheet?, incoming: PageNumber, wishes: Wishes) -> Int {
   sheet = contents else return 0

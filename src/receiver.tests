@@ -1,8 +1,6 @@
-import ./packet { Stamp }
 import ./samples { SamplePage, sample_row }
 
-fn packet_of(page: PageNumber, edition: Size, row: Int, links: [PageNumber] = []) -> Packet {
-  stamp = Stamp { page, edition }
+fn packet_of(stamp: Stamp, row: Int, links: [PageNumber] = []) -> Packet {
   var bytes = if row == 24 { packet.no_links } else { sample_row(stamp, row) }
   if row == 24 {
     for key, target in links { packet.write_link(edit bytes, Link.all[key], target) }
@@ -19,10 +17,12 @@ fn Receiver.send(
   links: [PageNumber] = [],
   from: Int = 0,
   to: Int = 25,
+  subpage: packet.Subpage = 0,
 ) -> ignorable Bool {
+  stamp = Stamp { page, edition, subpage, subpages: 3 }
   var has_changed = false
   for row in from..to {
-    if @hear(packet_of(page, edition, row, links)) { has_changed = true }
+    if @hear(packet_of(stamp, row, links)) { has_changed = true }
   }
 
   has_changed
@@ -122,6 +122,16 @@ test "the halves of two editions don't make a page" {
   expect set.send(100, edition: 2)
 }
 
+test "another subpage replaces the one on the screen all at once, and is concealed" {
+  var set = reading(100)
+  _ = set.press(:reveal_key, time: 0)
+  expect not set.send(100, to: 12, subpage: 1) and not set.send(100, from: 12, subpage: 2)
+  expect set.screen()?.stamp.subpage == 0 and set.is_revealed
+  expect set.send(100, subpage: 2) and not set.is_revealed
+  expect not set.send(100, subpage: 2) and set.send(100, subpage: 0)
+  expect set.pages_held() == [100]
+}
+
 fn Receiver.send_all(edit self) {
   for page in 100..=107 { @send(page) }
 }
@@ -184,13 +194,14 @@ test "a page that's dialed while it's being caught ahead isn't started again" {
 }
 
 type Edition = Int where 0 <= it <= 2
+type Subpage = Int where 0 <= it <= 2
 type Cut = Int where 0 <= it <= 25
 
 type Step =
   | dial(SamplePage)
   | key(Key)
-  | whole(SamplePage, Edition, links: [SamplePage; 4])
-  | part(SamplePage, Edition, from: Cut, to: Cut)
+  | whole(SamplePage, Edition, Subpage, links: [SamplePage; 4])
+  | part(SamplePage, Edition, Subpage, from: Cut, to: Cut)
 
 // A real transmitter is far kinder than this. Here pages are cut up, and editions go backward.
 test "whatever is heard, the page being read is whole and stays put" (steps: List<Step>) {
@@ -200,11 +211,11 @@ test "whatever is heard, the page being read is whole and stays put" (steps: Lis
     match step {
       :dial(page) => set.type_in("{page}")
       :key(key) => _ = set.press(key, time: 0)
-      :whole(page, edition, links) => {
-        set.send(page, edition, links.map(link => PageNumber(link)))
+      :whole(page, edition, subpage, links) => {
+        set.send(page, edition, links.map(link => PageNumber(link)), subpage: subpage)
         if page == set.dialed { expect set.showing() is some(now) and now.0 == page }
       }
-      :part(page, edition, from, to) => set.send(page, edition, [], from, to)
+      :part(page, edition, subpage, from, to) => set.send(page, edition, [], from, to, subpage)
     }
 
     (page, edition) = set.showing() else {
@@ -218,8 +229,9 @@ test "whatever is heard, the page being read is whole and stays put" (steps: Lis
       expect page == set.dialed
     }
 
+    sheet = set.screen() else panic("a page is showing")
     for row in 0..24 {
-      expect set.screen()?.packets[row].bytes == sample_row(Stamp { page, edition }, row)
+      expect sheet.packets[row].bytes == sample_row(sheet.stamp, row)
     }
   }
 }

@@ -1,6 +1,7 @@
 // Writes up what each viewer saw, and how long they waited for it.
 import unicode
 import ./magazine { Time }
+import ./packet { Stamp }
 import ./paint { Look }
 import ./receiver { Receiver }
 import ./screen
@@ -67,17 +68,25 @@ pub fn describe_loop(air: Transmitter) -> Text {
 fn add_caption(edit out: Text, time: Time, event: Event, set: Receiver) {
   add_seconds(edit out, time)
   match event {
-    :ready(page) => out.add("  {page} was ready, with no wait")
+    :ready(page) => {
+      out.add("  {page} was ready, with no wait")
+      add_subpage(edit out, set)
+    }
     :arrived(page, waited) => {
       out.add("  {page} arrived after ")
       add_seconds(edit out, waited)
+      add_subpage(edit out, set)
     }
     :gave_up(page, waited) => {
       out.add("  gave up on {page} after ")
       add_seconds(edit out, waited)
     }
     :missing(page) => out.add("  {page} isn't in the magazine")
-    :updated(stamp) => out.add("  {stamp.page} changed to edition {stamp.edition + 1}")
+    :updated(stamp) => {
+      out.add("  {stamp.page} changed to edition {stamp.edition + 1}")
+      add_subpage(edit out, set)
+    }
+    :turned(stamp) => out.add("  {stamp.page} turned to {subpage_name(stamp)}")
     :toggled_reveal => out.add(if set.is_revealed { "  revealed" } else { "  concealed" })
     :no_link(link) => out.add("  {link.name} leads nowhere")
   }
@@ -85,9 +94,16 @@ fn add_caption(edit out: Text, time: Time, event: Event, set: Receiver) {
   out.push('\n')
 }
 
+fn add_subpage(edit out: Text, set: Receiver) {
+  sheet = set.screen() else panic("the event put a page on the screen")
+  if sheet.stamp.subpages > 1 { out.add(" ({subpage_name(sheet.stamp)})") }
+}
+
+fn subpage_name(stamp: Stamp) -> Text { "subpage {stamp.subpage + 1} of {stamp.subpages}" }
+
 table changes_screen(event: Event) -> Bool {
-  :ready(_) or :arrived(_, _) or :updated(_) or :toggled_reveal => true
-  :gave_up(_, _) or :missing(_) or :no_link(_)                  => false
+  :ready(_) or :arrived(_, _) or :updated(_) or :turned(_) or :toggled_reveal => true
+  :gave_up(_, _) or :missing(_) or :no_link(_)                                => false
 }
 
 fn add_screen(edit out: Text, set: Receiver, look: Look) {
@@ -114,7 +130,7 @@ fn Tally.count(edit self, event: Event) {
       @gave_up += 1
       @add_wait(waited)
     }
-    :missing(_) | :updated(_) | :toggled_reveal | :no_link(_) => {}
+    :missing(_) | :updated(_) | :turned(_) | :toggled_reveal | :no_link(_) => {}
   }
 }
 

@@ -11,6 +11,18 @@ data Spell { start: Tick, stamp: Stamp, since: Time }
 // A week can have nearly ten million spells, so only one in this many is kept.
 const spells_per_bookmark = 8
 
+// Returns the first tick, from `from` on, that has the header of this page in another subpage or a
+// later edition. Returns none if that never comes. The stamp is one that has already been sent.
+pub fn Transmitter.next_change(self, stamp: Stamp, from: Tick) -> Tick? {
+  claim if result is some(tick) { tick >= from }
+
+  if stamp.subpages == 1 { return @next_header(stamp.page, stamp.edition, from) }
+  position = try @turns.get(stamp.page)?.page
+  header = try @next_header(stamp.page, none, from)
+  spell = @spell_at(position, header)
+  if spell.stamp != stamp { header } else { @next_spell(@magazine.pages[position], spell)?.start }
+}
+
 // Returns a page's bookmarks, up to this time or to its last edition if that's later.
 fn Transmitter.bookmark(self, page: Page, until: Time) -> List<Spell> {
   var bookmarks = List<Spell>()

@@ -15,12 +15,21 @@ pub type Event =
   | gave_up(PageNumber, waited: Time)  // the viewer dialed another page first
   | missing(PageNumber)                // dialed, but not in the magazine
   | updated(Stamp)                     // the page on the screen has a new edition
+  | turned(Stamp)                      // it has another subpage of the same edition
   | toggled_reveal
   | no_link(Link)
 
 data Wait { page: PageNumber, since: Time }
 
-type Session { set: Receiver = Receiver(), wait: Wait? = none, tick: Tick = 0 }
+type Session {
+  set: Receiver = Receiver(),
+  wait: Wait? = none,
+  tick: Tick = 0,
+
+  // The subpages of the screen's edition that have been on it since the last press. This is none
+  // while there are presses to come.
+  last_round: List<Stamp>? = none,
+}
 
 // True if the receiver has heard nothing but this magazine.
 spec fn Session.is_tuned_to(self, air: Transmitter) -> Bool {
@@ -77,7 +86,7 @@ proof fn pause_starts_afresh(presses: [Press], last: Int) {
   }
 }
 
-// The receiver stays on after the last press, until there's nothing left that it would catch.
+// The receiver stays on after the last press, until its screen has nothing new to show.
 // `notice` is given each event, and the receiver just after it.
 pub fn watch<E>(air: Transmitter, presses: [Press], notice: fn(Time, Event, Receiver) fails E) {
   require every i in 1..presses.size { presses[i - 1].time <= presses[i].time }
@@ -107,6 +116,8 @@ pub fn watch<E>(air: Transmitter, presses: [Press], notice: fn(Time, Event, Rece
     holds(proof_only(if page_typed_afresh(presses, i) is some(page) { session.set.dialed == page }))
   }
 
+  session.last_round = []
+  session.count_screen()
   session.listen(air, until: Size.largest(), notice)
 
   proof if session.wait is some(wait) {
@@ -149,11 +160,32 @@ fn Session.next_wanted(self, air: Transmitter, until: Tick) -> Tick {
   }
 
   var soonest = until
-  @set.each_interest((page, held) => {
-    if air.next_header(page, held, @tick) is some(tick) { soonest = min(soonest, tick) }
+  @set.each_interest((page, stored) => {
+    if @next_wanted_of(air, page, stored) is some(tick) { soonest = min(soonest, tick) }
   })
 
   soonest
+}
+
+fn Session.next_wanted_of(self, air: Transmitter, page: PageNumber, stored: Stamp?) -> Tick? {
+  // With no presses to come, other pages can't reach the screen, and they might turn forever.
+  if @last_round is not none and page != @set.dialed and not @is_showing(page) { return none }
+
+  stamp = stored else return air.next_header(page, none, @tick)
+  has_stopped = @last_round is some(seen) and seen.size == stamp.subpages
+  if has_stopped {
+    air.next_header(page, stamp.edition, @tick)
+  } else {
+    air.next_change(stamp, @tick)
+  }
+}
+
+// Counts what's on the screen toward the last round. Another page or edition begins a new one.
+fn Session.count_screen(edit self) {
+  edit seen = @last_round else return
+  stamp = @set.screen()?.stamp else return
+  seen.retain(earlier => earlier.page == stamp.page and earlier.edition == stamp.edition)
+  seen.push_unique(stamp)
 }
 
 fn Session.hear_next<E>(edit self, air: Transmitter, notice: fn(Time, Event, Receiver) fails E) {
@@ -167,7 +199,7 @@ fn Session.hear_next<E>(edit self, air: Transmitter, notice: fn(Time, Event, Rec
   claim @set.history == (old @set).history + [air.packet_at(old @tick)]
 
   // A change of screen is told once, with its packet's time. It's either the end of the wait, or a
-  // later edition of the page being read.
+  // later edition or another subpage of the page being read.
   claim if succeeds {
     Session.tell.calls.size == Int(@set.screen()?.stamp != (old @set).screen()?.stamp)
   }
@@ -178,6 +210,10 @@ fn Session.hear_next<E>(edit self, air: Transmitter, notice: fn(Time, Event, Rec
       :updated(now) => (old @set).screen()?.stamp is some(before)
         and now.page == before.page
         and now.edition > before.edition
+      :turned(now) => (old @set).screen()?.stamp is some(before)
+        and now.page == before.page
+        and now.edition == before.edition
+        and now.subpage != before.subpage
       else => false
     }
   }
@@ -195,7 +231,9 @@ fn Session.hear_next<E>(edit self, air: Transmitter, notice: fn(Time, Event, Rec
     }
   }
 
+  edition_before = @set.screen()?.stamp.edition
   if not @set.hear(heard) { return }
+  @count_screen()
 
   now = air.time_of(tick)
   proof if old @wait is some(wait) {
@@ -205,6 +243,8 @@ fn Session.hear_next<E>(edit self, air: Transmitter, notice: fn(Time, Event, Rec
   if @wait is some(wait) and @is_showing(wait.page) {
     @tell(air, now, :arrived(wait.page, now - wait.since), notice)
     @wait = none
+  } else if heard.stamp.edition == edition_before {
+    @tell(air, now, :turned(heard.stamp), notice)
   } else {
     @tell(air, now, :updated(heard.stamp), notice)
   }
@@ -276,7 +316,8 @@ fn Session.tell<E>(
   event: Event,
   notice: fn(Time, Event, Receiver) fails E,
 ) {
-  // The screen has the text and the links of one edition in the magazine, each row in its place.
+  // The screen has the text and the links of one subpage of one edition in the magazine, each row
+  // in its place.
   proved require if @set.screen() is some(sheet) {
     every row, shown in sheet.packets {
       shown.row == row and shown.stamp == sheet.stamp and transmitter.is_from(air.magazine, shown)
@@ -295,7 +336,7 @@ spec fn Session.is_true(self, air: Transmitter, time: Time, event: Event) -> Boo
     :arrived(page, waited) => showing?.page == page and @has_waited(air, time, page, waited)
     :gave_up(page, waited) => @set.dialed != page and @has_waited(air, time, page, waited)
     :missing(page) => @set.dialed == page and not air.magazine.pages.any(one => one.number == page)
-    :updated(stamp) => showing == stamp
+    :updated(stamp) | :turned(stamp) => showing == stamp
     :toggled_reveal => showing is not none
     :no_link(link) => @set.asked_for(:link(link), time) is none
   }

@@ -95,7 +95,19 @@ test "with nothing on the screen, there's nothing to follow or reveal" {
     == [(1, :no_link(:up))]
 }
 
-// The plain version runs frame by frame, and gives the receiver every packet.
+fn Receiver.showing_edition(self) -> (PageNumber, Size)? {
+  stamp = try @screen()?.stamp
+  (stamp.page, stamp.edition)
+}
+
+// True if every subpage of the screen's edition has been on it.
+fn has_seen_all(screens: [Stamp?]) -> Bool {
+  some(some(now)) = screens.last() else return false
+  List.filled_by(now.subpages, subpage => Stamp { ..now, subpage }).all(one => screens.has(one))
+}
+
+// The plain version runs frame by frame, and gives the receiver every packet, apart from those that
+// would turn a page that has stopped.
 test "skipping ahead changes nothing" (station: Station, steps: List<Step>) {
   air = station.on_air()
   presses = presses_for(steps.first_items(20))
@@ -104,18 +116,30 @@ test "skipping ahead changes nothing" (station: Station, steps: List<Step>) {
     for edition in page.editions { last_change = max(last_change, edition.from) }
   }
 
-  var session = Session {}, pressed = 0, expected = List<Seen>()
-  for frame in 0..last_change / 4 + 3 * 25 * air.order.size / station.rows_per_frame + 25 {
+  // That leaves time for a page to arrive and for three subpages of 3 seconds.
+  frames = last_change / 4 + 5 * air.duration_of(air.order.size) / 4 + 3 * 75 + 25
+  var session = Session {}, pressed = 0, expected = List<Seen>(), since_press = List<Stamp?>()
+  for frame in 0..frames {
     while presses.get(pressed) is some(press) and press.time <= 4 * frame {
       session.press(air, press, (time, event, set) => {
         expected.push(Seen { time, event, screen: set.screen()?.stamp })
       })
 
       pressed += 1
+      since_press = [session.set.screen()?.stamp]
     }
 
     for _ in 0..station.rows_per_frame {
+      sent = air.packet_at(session.tick).stamp
+      if pressed == presses.size
+          and session.set.showing_edition() == (sent.page, sent.edition)
+          and has_seen_all(since_press) {
+        session.tick += 1
+        continue
+      }
+
       session.hear_next(air, (_, event, set) => {
+        since_press.push(set.screen()?.stamp)
         expected.push(Seen { time: 4 * frame, event, screen: set.screen()?.stamp })
       })
     }
@@ -137,6 +161,20 @@ test "every screen is one subpage of a published edition, whole" (
       expect sheet.packets[row].bytes == sample_row(sheet.stamp, row)
     }
   })
+}
+
+test "a page that keeps turning shows each subpage in order" (station: Station, steps: List<Step>) {
+  last_press = steps.sum(step => step.after)
+  seen = watched(station.on_air(), steps)
+  for i in 1..seen.size {
+    :turned(now) | :updated(now) = seen[i].event else continue
+    before = seen[i - 1].screen else panic("a page was on the screen")
+    if seen[i].event is :turned(_) {
+      expect now.subpage == (before.subpage + 1) % now.subpages
+    } else if seen[i].time < last_press and now.subpages == before.subpages {
+      expect now.subpage == before.subpage or now.subpage == (before.subpage + 1) % now.subpages
+    }
+  }
 }
 
 test "a viewer never gets an earlier edition of a page than they've seen" (
@@ -164,7 +202,8 @@ test "whatever came before, a dialed page comes within a loop and a turn, and en
   all_steps = steps + [dial(if page.number == 100 { 101 } else { 100 }), dial(page.number, pause)]
   dialed_at = all_steps.sum(step => step.after)
   seen = watched(air, all_steps)
-  last = seen.last_where(one => one.event is not :updated(_)) else panic("the dial had no answer")
+  last = seen.last_where(one => one.event is not :updated(_) | :turned(_))
+    else panic("the dial had no answer")
   expect last.screen?.page == page.number
   expect last.event == :arrived(page.number, last.time - dialed_at)
     or (last.event == :ready(page.number) and last.time == dialed_at)
