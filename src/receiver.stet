@@ -12,13 +12,15 @@ const max_digit_gap: Time = 300
 type Slot = Int where 0 <= it < room
 
 pub type Digit = Int where 0 <= it <= 9
-pub type Key = digit(Digit) | link(Link) | reveal_key
+pub type Key = digit(Digit) | link(Link) | reveal_key | hold
 
 pub type Response =
   | none_yet  // a digit that doesn't finish a page number
   | dialed(PageNumber)
   | no_link(Link)
   | toggled_reveal
+  | toggled_hold(PageNumber)
+  | nothing_to_hold
 
 // The digits of a page number that have been pressed so far.
 type Typed = Int where 0 <= it <= 89
@@ -32,6 +34,7 @@ pub type Receiver {
   catching: Slot? = none,
   pub readonly dialed: PageNumber? = none,
   pub readonly is_revealed: Bool = false,
+  pub readonly is_holding: Bool = false,  // The viewer is holding the page on the screen.
   typed: Typed = 0,
   pub readonly digits: ProofOnly<List<Digit>> = proof_only([]),  // What `typed` stands for.
   pub readonly last_digit_at: Time = 0,
@@ -44,7 +47,7 @@ pub type Receiver {
   // Arriving rows go to an unfinished page, so never to the one on the screen.
   claim if @catching is some(slot) { @slots[slot] is some(sheet) and not sheet.is_complete() }
 
-  // A page is only held twice while another subpage or a later edition of it is arriving.
+  // A page is only stored twice while another subpage or a later edition of it is arriving.
   claim every a in 0..room {
     every b in 0..room {
       if a != b
@@ -54,6 +57,12 @@ pub type Receiver {
         (a == @catching and one.stamp.replaces(other.stamp)) or b == @catching
       }
     }
+  }
+
+  // A hold is on the page on the screen, and no other subpage or edition of that is arriving.
+  claim if @is_holding {
+    @shown is some(shown)
+      and if @catching is some(slot) { @slots[slot]?.stamp.page != @slots[shown]?.stamp.page }
   }
 
   // Only the page that's arriving is unfinished.
@@ -68,7 +77,7 @@ pub type Receiver {
     }
   }
 
-  // It holds no row that it hasn't heard.
+  // It stores no row that it hasn't heard.
   claim every slot in 0..room {
     if @slots[slot] is some(sheet) {
       every row in 0..sheet.filled { @history.has(sheet.packets[row]) }
@@ -78,7 +87,7 @@ pub type Receiver {
   // No page is let go while there's an empty slot.
   claim every method {
     every page: PageNumber {
-      if (old self).holds(page) and (old self).has_empty_slot() { @holds(page) }
+      if (old self).stores(page) and (old self).has_empty_slot() { @stores(page) }
     }
   }
 
@@ -118,7 +127,7 @@ pub spec fn Receiver.awaited(self) -> PageNumber? {
 }
 
 // True if it has a whole edition of this page.
-spec fn Receiver.holds(self, page: PageNumber) -> Bool {
+spec fn Receiver.stores(self, page: PageNumber) -> Bool {
   any slot in 0..room {
     @slots[slot] is some(sheet) and sheet.stamp.page == page and sheet.is_complete()
   }
@@ -148,7 +157,7 @@ pub spec fn Receiver.asked_for(self, key: Key, time: Time) -> Int? {
       sheet = try @screen()
       Int(try packet.read_link(sheet.packets[packet.links_row].bytes, link))
     }
-    :reveal_key => none
+    :reveal_key | :hold => none
   }
 }
 
@@ -176,7 +185,21 @@ pub fn Receiver.press(edit self, key: Key, time: Time) -> Response {
 
   claim @digits == digits_after((old self).digits_at(time), key) and @history == old @history
   claim if key is :digit(_) { @last_digit_at == time }
-  claim identical(@incoming(), old @incoming())
+
+  // The hold key starts or ends a hold, if there's a page to hold. Only a dial ends it otherwise.
+  claim @is_holding
+    == if key is :hold {
+      not old @is_holding and @screen() is not none
+    } else {
+      old @is_holding and result is not :dialed(_)
+    }
+
+  // Only a hold drops what's being assembled, and only if that's the page on the screen.
+  claim if @is_holding and (old @incoming())?.stamp.page == @screen()?.stamp.page {
+    @incoming() is none
+  } else {
+    identical(@incoming(), old @incoming())
+  }
 
   @digits = proof_only([])
   typed = replace(edit @typed, 0)
@@ -199,6 +222,16 @@ pub fn Receiver.press(edit self, key: Key, time: Time) -> Response {
       @is_revealed = not @is_revealed
       :toggled_reveal
     }
+    :hold => {
+      page = @screen()?.stamp.page else return :nothing_to_hold
+      if @catching is some(slot) and @slots[slot]?.stamp.page == page {
+        @slots[slot] = none
+        @catching = none
+      }
+
+      @is_holding = not @is_holding
+      :toggled_hold(page)
+    }
   }
 }
 
@@ -219,6 +252,10 @@ pub fn Receiver.hear(edit self, heard: Packet) -> Bool {
         now.stamp.page == old @dialed
       }
   }
+
+  // A held page only gives way to another page, which the viewer dialed. That ends the hold.
+  claim if result and old @is_holding { heard.stamp.page == old @awaited() }
+  claim @is_holding == (old @is_holding and not result)
 
   // The dialed page is always caught, and is shown with its last row.
   claim if heard.row == header_row and heard.stamp.page == old @awaited() {
@@ -261,6 +298,7 @@ pub fn Receiver.hear(edit self, heard: Packet) -> Bool {
   if is_shown {
     @shown = slot
     @is_revealed = false
+    @is_holding = false
   }
 
   // The subpage or edition before is only let go now, so that there's always a whole one to read.
@@ -277,7 +315,9 @@ pub fn Receiver.is_catching(self) -> Bool { @catching is not none }
 // that page. Unless it's catching a page, it ignores all but the headers that would replace these.
 pub fn Receiver.each_interest(self, visit: fn(PageNumber, Stamp?)) {
   for slot in @slots {
-    if slot is some(sheet) { visit(sheet.stamp.page, sheet.stamp) }
+    if slot is some(sheet) and not @is_held(sheet.stamp.page) {
+      visit(sheet.stamp.page, sheet.stamp)
+    }
   }
 
   for wish in @wishes() {
@@ -285,7 +325,12 @@ pub fn Receiver.each_interest(self, visit: fn(PageNumber, Stamp?)) {
   }
 }
 
+fn Receiver.is_held(self, page: PageNumber) -> Bool {
+  @is_holding and @screen()?.stamp.page == page
+}
+
 fn Receiver.dial(edit self, page: PageNumber) -> Response {
+  @is_holding = false
   if @slot_with(page) is some(slot) {
     @shown = slot
     @is_revealed = false
@@ -304,7 +349,7 @@ fn Receiver.hear_header(edit self, header: Packet) {
   page = header.stamp.page
   wishes = @wishes()
   if @stamp_stored(page) is some(stored) {
-    if not header.stamp.replaces(stored) { return }
+    if @is_held(page) or not header.stamp.replaces(stored) { return }
   } else if not wishes.has(page) {
     return
   }

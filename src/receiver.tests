@@ -37,7 +37,7 @@ fn Receiver.showing(self) -> (Int, Int)? {
   (stamp.page, stamp.edition)
 }
 
-fn Receiver.pages_held(self) -> List<Int> {
+fn Receiver.pages_stored(self) -> List<Int> {
   @slots.filter_map(slot => slot.map(sheet => Int(sheet.stamp.page))).sorted()
 }
 
@@ -71,7 +71,7 @@ test "forgetting a half-typed number changes nothing else" {
   set.send(107, to: 10)
   expect set.press(:digit(9), time: 301) == :none_yet
   expect set.dialed == 107 and set.showing() == (100, 0) and set.is_revealed
-  expect set.pages_held() == [100, 101, 107] and set.send(107, from: 10)
+  expect set.pages_stored() == [100, 101, 107] and set.send(107, from: 10)
 }
 
 test "a page is shown with its last row, and the old one stays until then" {
@@ -90,7 +90,7 @@ test "a page that was read is still there, and is kept up to date" {
   expect not set.send(100, edition: 1)
   set.type_in("100")
   expect set.showing() == (100, 1)
-  expect set.pages_held() == [100, 101]
+  expect set.pages_stored() == [100, 101]
 }
 
 test "a new edition replaces the old all at once, and is concealed again" {
@@ -100,7 +100,7 @@ test "a new edition replaces the old all at once, and is concealed again" {
   expect set.showing() == (100, 0) and set.is_revealed
   expect set.send(100, edition: 1, from: 24)
   expect set.showing() == (100, 1) and not set.is_revealed
-  expect set.pages_held() == [100]
+  expect set.pages_stored() == [100]
 }
 
 test "a revealed page stays revealed until another takes its place" {
@@ -129,17 +129,38 @@ test "another subpage replaces the one on the screen all at once, and is conceal
   expect set.screen()?.stamp.subpage == 0 and set.is_revealed
   expect set.send(100, subpage: 2) and not set.is_revealed
   expect not set.send(100, subpage: 2) and set.send(100, subpage: 0)
-  expect set.pages_held() == [100]
+  expect set.pages_stored() == [100]
 }
 
 fn Receiver.send_all(edit self) {
   for page in 100..=107 { @send(page) }
 }
 
+test "a hold drops what's half assembled of its page, and catches no more of it" {
+  var set = reading(100)
+  set.send(100, to: 12, subpage: 1)
+  expect set.press(:hold, time: 0) == :toggled_hold(100) and set.pages_stored() == [100]
+  expect not set.send(100, from: 12, subpage: 1)
+  expect not set.send(100, subpage: 2) and not set.send(100, edition: 1)
+  expect set.press(:hold, time: 0) == :toggled_hold(100) and set.send(100, edition: 1)
+}
+
+test "other pages are still caught during a hold, even one that's half assembled" {
+  var set = reading(100, links: [101, 102])
+  set.send(101, to: 12)
+  _ = set.press(:hold, time: 0)
+  set.send(101, from: 12)
+  set.send(102)
+  set.send(102, subpage: 1)
+  expect set.pages_stored() == [100, 101, 102] and set.is_holding
+  set.type_in("102")
+  expect set.screen()?.stamp.subpage == 1 and not set.is_holding
+}
+
 test "the first three links are caught ahead, and turn at once" {
   var set = reading(100, links: [105, 103, 106, 101, 102, 107])
   set.send_all()
-  expect set.pages_held() == [100, 103, 105, 106] and set.showing() == (100, 0)
+  expect set.pages_stored() == [100, 103, 105, 106] and set.showing() == (100, 0)
   expect set.press(:link(:green), time: 0) == :dialed(103)
   expect set.showing() == (103, 0)
 }
@@ -147,7 +168,7 @@ test "the first three links are caught ahead, and turn at once" {
 test "no room is wasted on a repeated link, or a link to the page itself" {
   var set = reading(100, links: [101, 100, 101, 102, 103])
   set.send_all()
-  expect set.pages_held() == [100, 101, 102, 103]
+  expect set.pages_stored() == [100, 101, 102, 103]
 }
 
 test "someone who's paging up has the next page caught first" {
@@ -155,35 +176,35 @@ test "someone who's paging up has the next page caught first" {
   _ = set.press(:link(:up), time: 0)
   set.send(101, links: [105, 106, 107, 104, 102])
   set.send_all()
-  expect set.pages_held() == [101, 102, 105, 106]
+  expect set.pages_stored() == [101, 102, 105, 106]
 }
 
 test "the dialed page and a new edition each take the room of the least likely guess" {
   var set = reading(100, links: [101, 102, 103])
   set.send_all()
   set.send(100, edition: 1, links: [101, 102, 103], to: 24)
-  expect set.pages_held() == [100, 100, 101, 102] and set.showing() == (100, 0)
+  expect set.pages_stored() == [100, 100, 101, 102] and set.showing() == (100, 0)
   set.send(100, edition: 1, links: [101, 102, 103], from: 24)
   set.send(103)
-  expect set.pages_held() == [100, 101, 102, 103]
+  expect set.pages_stored() == [100, 101, 102, 103]
 
   set.type_in("107")
   set.send(107, to: 24)
-  expect set.pages_held() == [100, 101, 102, 107] and set.showing() == (100, 1)
+  expect set.pages_stored() == [100, 101, 102, 107] and set.showing() == (100, 1)
 }
 
 test "a new edition of a page that isn't on the screen costs no other page its room" {
   var set = reading(100, links: [101, 102, 103])
   set.send_all()
   set.send(101, edition: 1)
-  expect set.pages_held() == [100, 101, 102, 103]
+  expect set.pages_stored() == [100, 101, 102, 103]
 }
 
 test "a page that's cut short by a header gives its room back" {
   var set = reading(100, links: [101])
   set.send(101, to: 10)
   set.send(107, to: 1)
-  expect set.pages_held() == [100] and not set.is_catching()
+  expect set.pages_stored() == [100] and not set.is_catching()
 }
 
 test "a page that's dialed while it's being caught ahead isn't started again" {

@@ -88,6 +88,9 @@ fn add_caption(edit out: Text, time: Time, event: Event, set: Receiver) {
     }
     :turned(stamp) => out.add("  {stamp.page} turned to {subpage_name(stamp)}")
     :toggled_reveal => out.add(if set.is_revealed { "  revealed" } else { "  concealed" })
+    :held(page) => out.add("  {page} held")
+    :released(page) => out.add("  {page} released")
+    :nothing_to_hold => out.add("  nothing to hold")
     :no_link(link) => out.add("  {link.name} leads nowhere")
   }
 
@@ -104,6 +107,7 @@ fn subpage_name(stamp: Stamp) -> Text { "subpage {stamp.subpage + 1} of {stamp.s
 table changes_screen(event: Event) -> Bool {
   :ready(_) or :arrived(_, _) or :updated(_) or :turned(_) or :toggled_reveal => true
   :gave_up(_, _) or :missing(_) or :no_link(_)                                => false
+  :held(_) or :released(_) or :nothing_to_hold                                => false
 }
 
 fn add_screen(edit out: Text, set: Receiver, look: Look) {
@@ -131,6 +135,7 @@ fn Tally.count(edit self, event: Event) {
       @add_wait(waited)
     }
     :missing(_) | :updated(_) | :turned(_) | :toggled_reveal | :no_link(_) => {}
+    :held(_) | :released(_) | :nothing_to_hold => {}
   }
 }
 

@@ -37,7 +37,7 @@ table Problem      | message: Str {
   too_many_nexts   | "an edition has at most 99 subpages"
   no_picture       | "pixels need a `picture` line above them"
   bad_viewer_name  | "a viewer needs a name, with no control characters"
-  bad_key          | "expected keys: digits, red, green, yellow, blue, up, down or reveal"
+  bad_key          | "expected keys: digits, red, green, yellow, blue, up, down, reveal or hold"
   early_press      | "a viewer's presses have to be in order of time"
 }
 
@@ -246,6 +246,7 @@ fn Viewer.add_presses(edit self, time: Time, keys: Str) {
 
 fn parse_named_key(word: Str) -> Key {
   if word == "reveal" { return :reveal_key }
+  if word == "hold" { return :hold }
   :link(Link.from_name(word) else fail Problem.bad_key)
 }
 

@@ -17,6 +17,9 @@ pub type Event =
   | updated(Stamp)                     // the page on the screen has a new edition
   | turned(Stamp)                      // it has another subpage of the same edition
   | toggled_reveal
+  | held(PageNumber)
+  | released(PageNumber)
+  | nothing_to_hold
   | no_link(Link)
 
 data Wait { page: PageNumber, since: Time }
@@ -218,6 +221,11 @@ fn Session.hear_next<E>(edit self, air: Transmitter, notice: fn(Time, Event, Rec
     }
   }
 
+  // Only the page that the viewer is waiting for can change a screen that's held.
+  claim if (old @set).is_holding and @set.screen()?.stamp != (old @set).screen()?.stamp {
+    old @wait is some(wait) and @set.screen()?.stamp.page == wait.page
+  }
+
   tick = @tick
   @tick += 1
   heard = air.packet_at(tick)
@@ -289,6 +297,10 @@ fn Session.press<E>(
     :none_yet => {}
     :no_link(link) => @tell(air, now, :no_link(link), notice)
     :toggled_reveal => if @set.screen() is not none { @tell(air, now, :toggled_reveal, notice) }
+    :toggled_hold(page) => {
+      @tell(air, now, if @set.is_holding { :held(page) } else { :released(page) }, notice)
+    }
+    :nothing_to_hold => @tell(air, now, :nothing_to_hold, notice)
     :dialed(page) => {
       if @wait?.page == page { return }  // Dialing it again doesn't restart the wait.
       if @wait is some(wait) {
@@ -338,6 +350,9 @@ spec fn Session.is_true(self, air: Transmitter, time: Time, event: Event) -> Boo
     :missing(page) => @set.dialed == page and not air.magazine.pages.any(one => one.number == page)
     :updated(stamp) | :turned(stamp) => showing == stamp
     :toggled_reveal => showing is not none
+    :held(page) => showing?.page == page and @set.is_holding
+    :released(page) => showing?.page == page and not @set.is_holding
+    :nothing_to_hold => showing is none
     :no_link(link) => @set.asked_for(:link(link), time) is none
   }
 }

@@ -1,6 +1,6 @@
 import ./samples { Pause, SamplePage, Station, draft, sample_row }
 
-type Action = dial(SamplePage) | link(Link) | reveal_key
+type Action = dial(SamplePage) | link(Link) | reveal_key | hold
 data Step { after: Pause, action: Action }
 
 data Seen { time: Time, event: Event, screen: Stamp? }
@@ -13,6 +13,7 @@ fn presses_for(steps: [Step]) -> List<Press> {
       :dial(page) => [:digit(1), :digit(0), :digit(page % 10)]
       :link(link) => [:link(link)]
       :reveal_key => [:reveal_key]
+      :hold => [:hold]
     }
 
     for key in keys { presses.push(Press { time, key }) }
@@ -163,17 +164,35 @@ test "every screen is one subpage of a published edition, whole" (
   })
 }
 
-test "a page that keeps turning shows each subpage in order" (station: Station, steps: List<Step>) {
+test "a page that was never held shows each subpage in order" (
+  station: Station,
+  steps: List<Step>,
+) {
   last_press = steps.sum(step => step.after)
   seen = watched(station.on_air(), steps)
   for i in 1..seen.size {
     :turned(now) | :updated(now) = seen[i].event else continue
+    if seen[..i].any(one => one.event == :held(now.page)) { continue }
     before = seen[i - 1].screen else panic("a page was on the screen")
     if seen[i].event is :turned(_) {
       expect now.subpage == (before.subpage + 1) % now.subpages
     } else if seen[i].time < last_press and now.subpages == before.subpages {
       expect now.subpage == before.subpage or now.subpage == (before.subpage + 1) % now.subpages
     }
+  }
+}
+
+test "only an awaited page takes the place of one that's held" (
+  station: Station,
+  steps: List<Step>,
+) {
+  // One of the two runs ends with a hold, unless the screen is empty.
+  hold = Step { after: 150, action: :hold }
+  seen = watched(station.on_air(), steps + List.filled(each(1, 2), hold))
+  last = seen.find_last_where(one => one.event is :held(_) | :released(_) | :nothing_to_hold)
+    else panic("the hold key had no answer")
+  if seen[last].event is :held(page) and seen.get(last + 1) is some(next) {
+    expect next.event is :arrived(other, _) and other != page
   }
 }
 
