@@ -9,7 +9,7 @@ part of transmitter
 data Spell { start: Tick, stamp: Stamp, since: Time }
 
 // A week can have nearly ten million spells, so only one in this many is kept.
-const spells_per_bookmark = 8
+const spells_per_bookmark = 16
 
 // Returns the first tick, from `from` on, that has the header of this page in another subpage or a
 // later edition. Returns none if that never comes. The stamp is one that has already been sent.

@@ -220,17 +220,29 @@ pub fn Transmitter.packet_at(self, tick: Tick) -> Packet {
   // Its text and its links come from the subpage and edition that it's stamped with.
   claim is_from(@magazine, result)
 
-  row = tick % packets_per_page
-  position = @order[tick / packets_per_page % @order.size]
-  page = @magazine.pages[position]
+  @packet_in(@turn_at(tick - tick % packets_per_page), tick)
+}
 
-  // The edition is chosen as the turn starts. One that's published part way waits for the next.
-  started = @time_of(tick - row)
-  var stamp = first_subpage(page, started)
-  if stamp.subpages > 1 { stamp = @spell_at(position, tick - row).stamp }
-  edition = page.editions[stamp.edition]
+// What a turn sends: the page at this position in the magazine, in this edition and subpage.
+pub data Turn { position: Size, stamp: Stamp }
+
+// The edition is chosen as the turn starts. One that's published part way waits for the next.
+pub fn Transmitter.turn_at(self, start: Tick) -> Turn {
+  position = @order[start / packets_per_page % @order.size]
+  stamp = first_subpage(@magazine.pages[position], @time_of(start))
+  Turn {
+    position,
+    stamp: if stamp.subpages == 1 { stamp } else { @spell_at(position, start).stamp },
+  }
+}
+
+// This is `packet_at` for a caller who has already looked up the tick's turn.
+pub fn Transmitter.packet_in(self, turn: Turn, tick: Tick) -> Packet {
+  Turn { position, stamp } = turn
+  row = tick % packets_per_page
+  edition = @magazine.pages[position].editions[stamp.edition]
   bytes = match row {
-    packet.header_row => header(page.number, @magazine.name, started)
+    packet.header_row => header(stamp.page, @magazine.name, @time_of(tick))
     packet.links_row => @with_neighbors(edition.links, position)
     else => edition.subpages[stamp.subpage][row - 1]
   }

@@ -3,9 +3,9 @@
 // Nearly every packet is one that the receiver ignores, so this skips straight to the next header
 // that it wants. The cost follows the number of pages caught, and not the hours on the air.
 import ./magazine { Time, max_seconds }
-import ./packet { Link, PageNumber, Stamp }
+import ./packet { Link, PageNumber, Stamp, packets_per_page }
 import ./receiver { Digit, Key, Receiver }
-import ./transmitter { Tick, Transmitter }
+import ./transmitter { Tick, Transmitter, Turn }
 
 pub data Press { time: Time, key: Key }
 
@@ -151,7 +151,18 @@ fn Session.listen<E>(
     invariant @wait is none or @wait == old @wait
 
     if not @set.is_catching() { @tick = @next_wanted(air, until) }
-    if @tick < until { @hear_next(air, notice) }
+    if @tick == until { break }
+
+    // The turn is looked up once, and heard for as long as the receiver is catching it.
+    start = @tick - @tick % packets_per_page
+    turn = air.turn_at(start)
+    while @tick < min(until, start + packets_per_page) {
+      invariant @is_tuned_to(air) and @is_on_time(air) and start <= @tick <= until
+      invariant @wait is none or @wait == old @wait
+
+      @hear_next(air, turn, notice)
+      if not @set.is_catching() { break }
+    }
   }
 }
 
@@ -191,8 +202,14 @@ fn Session.count_screen(edit self) {
   seen.push_unique(stamp)
 }
 
-fn Session.hear_next<E>(edit self, air: Transmitter, notice: fn(Time, Event, Receiver) fails E) {
+fn Session.hear_next<E>(
+  edit self,
+  air: Transmitter,
+  turn: Turn,
+  notice: fn(Time, Event, Receiver) fails E,
+) {
   proved require @is_tuned_to(air) and @is_on_time(air)
+  proved require turn == air.turn_at(@tick - @tick % packets_per_page)
   claim if succeeds { @is_tuned_to(air) and @is_on_time(air) }
   claim @wait is none or @wait == old @wait
   claim @set.digits == (old @set).digits and @set.last_digit_at == (old @set).last_digit_at
@@ -228,7 +245,7 @@ fn Session.hear_next<E>(edit self, air: Transmitter, notice: fn(Time, Event, Rec
 
   tick = @tick
   @tick += 1
-  heard = air.packet_at(tick)
+  heard = air.packet_in(turn, tick)
 
   // If the awaited page's turn has begun, this is the row that the receiver needs next.
   prove every start in 0..tick {

@@ -131,15 +131,15 @@ test "skipping ahead changes nothing" (station: Station, steps: List<Step>) {
     }
 
     for _ in 0..station.rows_per_frame {
-      sent = air.packet_at(session.tick).stamp
+      turn = air.turn_at(session.tick / 25 * 25)
       if pressed == presses.size
-          and session.set.showing_edition() == (sent.page, sent.edition)
+          and session.set.showing_edition() == (turn.stamp.page, turn.stamp.edition)
           and has_seen_all(since_press) {
         session.tick += 1
         continue
       }
 
-      session.hear_next(air, (_, event, set) => {
+      session.hear_next(air, turn, (_, event, set) => {
         since_press.push(set.screen()?.stamp)
         expected.push(Seen { time: 4 * frame, event, screen: set.screen()?.stamp })
       })
