@@ -4,9 +4,76 @@
 // at a time, and bookmarks are kept along the way. Any later question starts from the nearest one.
 part of transmitter
 
+// One page, and all that decides when its turns are.
+spec data Turnover { order: List<Size>, rows_per_frame: RowsPerFrame, position: Int, page: Page }
+
+spec fn Transmitter.turnover(self, position: Int) -> Turnover {
+  Turnover {
+    order: @order,
+    rows_per_frame: @rows_per_frame,
+    position,
+    page: @magazine.pages[position],
+  }
+}
+
+spec fn Turnover.has_header(self, tick: Int) -> Bool {
+  tick >= 0 and tick % 25 == 0 and @order.size > 0 and @order[tick / 25 % @order.size] == @position
+}
+
+spec fn Turnover.sent_at(self, tick: Int) -> Int { tick / @rows_per_frame * 4 }
+
+// Where a page is in its rotation, and when that subpage's first turn started.
+spec data Place { subpage: Int, subpages: Int, since: Int }
+
+// The rule of rotation, a tick at a time. Before its first turn, a page counts as having no
+// subpages.
+spec fn place_after(turns: Turnover, tick: Int) -> Place {
+  claim result.subpage == 0 or 0 < result.subpage < result.subpages
+
+  if tick < 0 { return Place { subpage: 0, subpages: 0, since: 0 } }
+  before = place_after(turns, tick - 1)
+  if not turns.has_header(tick) { return before }
+
+  now = turns.sent_at(tick)
+  subpages = subpages_at(turns.page, now)
+  if subpages != before.subpages { return Place { subpage: 0, subpages, since: now } }
+  if subpages == 1 or now - before.since < turns.page.dwell { return before }
+  Place {
+    subpage: if before.subpage + 1 == subpages { 0 } else { before.subpage + 1 },
+    subpages,
+    since: now,
+  }
+}
+
+spec fn subpages_at(page: Page, time: Int) -> Int {
+  page.editions[page.editions.find_last_where(edition => edition.from <= time) else 0].subpages.size
+}
+
 // A run of one page's turns that all carry the same subpage of the same edition. It begins with the
 // header at `start`. The subpage's time runs from `since`, which may be in an earlier edition.
 data Spell { start: Tick, stamp: Stamp, since: Time }
+
+// True if the spell's edition and its subpage's time are both still running.
+spec fn Spell.lasts_past(self, page: Page, time: Int) -> Bool {
+  (@stamp.subpages == 1 or time - @since < page.dwell)
+    and every i, edition in page.editions { (edition.from <= time) == (i <= @stamp.edition) }
+}
+
+// True if the page has a turn that starts at this tick, and the spell has what it should carry.
+spec fn Spell.has_turn(self, turns: Turnover, tick: Int) -> Bool {
+  turns.has_header(tick)
+    and @stamp.page == turns.page.number
+    and @stamp.edition < turns.page.editions.size
+    and @stamp.subpages == turns.page.editions[@stamp.edition].subpages.size
+    and @lasts_past(turns.page, turns.sent_at(tick))
+    and place_after(turns, tick)
+      == Place { subpage: @stamp.subpage, subpages: @stamp.subpages, since: @since }
+}
+
+spec fn are_spells(turns: Turnover, spells: [Spell]) -> Bool {
+  (every spell in spells { spell.has_turn(turns, spell.start) })
+    and every i in 1..spells.size { spells[i - 1].start < spells[i].start }
+}
 
 // A week can have nearly ten million spells, so only one in this many is kept.
 const spells_per_bookmark = 16
@@ -20,18 +87,25 @@ pub fn Transmitter.next_change(self, stamp: Stamp, from: Tick) -> Tick? {
   position = try @turns.get(stamp.page)?.page
   header = try @next_header(stamp.page, none, from)
   spell = @spell_at(position, header)
-  if spell.stamp != stamp { header } else { @next_spell(@magazine.pages[position], spell)?.start }
+  if spell.stamp != stamp { header } else { @next_spell(position, spell)?.start }
 }
 
 // Returns a page's bookmarks, up to this time or to its last edition if that's later.
-fn Transmitter.bookmark(self, page: Page, until: Time) -> List<Spell> {
+fn Transmitter.bookmark(self, position: Size, until: Time) -> List<Spell> {
+  claim are_spells(@turnover(position), result)
+
+  page = @magazine.pages[position]
   var bookmarks = List<Spell>()
   if page.editions.all(edition => edition.subpages.size == 1) { return bookmarks }
 
   end = @tick_at(max(until, page.editions[page.editions.size - 1].from))
-  var spell = @first_spell(page), count = 0
+  var spell = @first_spell(position), count = 0
   while spell.start < end {
-    spell = @next_spell(page, spell) else break
+    invariant spell.has_turn(@turnover(position), spell.start)
+    invariant are_spells(@turnover(position), bookmarks)
+    invariant every earlier in bookmarks { earlier.start <= spell.start }
+
+    spell = @next_spell(position, spell) else break
     count += 1
     if count % spells_per_bookmark == 0 { bookmarks.push(spell) }
   }
@@ -41,35 +115,81 @@ fn Transmitter.bookmark(self, page: Page, until: Time) -> List<Spell> {
 
 // Returns the spell that has the turn whose header goes out at this tick.
 fn Transmitter.spell_at(self, position: Size, header: Tick) -> Spell {
-  page = @magazine.pages[position]
+  proved require position < @magazine.pages.size and @turnover(position).has_header(header)
+  claim result.start <= header and result.has_turn(@turnover(position), result.start)
+  claim result.has_turn(@turnover(position), header)
+
   bookmarks = @bookmarks[position]
   passed = bookmarks.partition_point(bookmark => bookmark.start <= header)
-  var spell = if passed == 0 { @first_spell(page) } else { bookmarks[passed - 1] }
-  while @next_spell(page, spell) is some(next) and next.start <= header { spell = next }
-  spell
+  var spell = if passed == 0 { @first_spell(position) } else { bookmarks[passed - 1] }
+  loop {
+    invariant spell.start <= header and spell.has_turn(@turnover(position), spell.start)
+
+    next = @next_spell(position, spell) else return spell
+    if next.start > header { return spell }
+    spell = next
+  }
 }
 
-fn Transmitter.first_spell(self, page: Page) -> Spell {
+fn Transmitter.first_spell(self, position: Size) -> Spell {
+  claim result.has_turn(@turnover(position), result.start)
+  claim every tick in 0..result.start { not @turnover(position).has_header(tick) }
+
+  page = @magazine.pages[position]
   start = @next_header(page.number, none, 0) else panic("every page is in the loop")
+  proof has_not_begun(@turnover(position), start - 1)
   now = @time_of(start)
   Spell { start, stamp: first_subpage(page, now), since: now }
 }
 
 // Returns none if the page never changes again.
-fn Transmitter.next_spell(self, page: Page, spell: Spell) -> Spell? {
+fn Transmitter.next_spell(self, position: Size, spell: Spell) -> Spell? {
+  proved require position < @magazine.pages.size
+  proved require spell.has_turn(@turnover(position), spell.start)
+  claim if result is some(next) {
+    next.start > spell.start and next.has_turn(@turnover(position), next.start)
+  }
+
+  // Every turn until then is in this spell.
+  claim every tick: Tick {
+    if tick >= spell.start and @turnover(position).has_header(tick) {
+      (result is some(next) and next.start <= tick) or spell.has_turn(@turnover(position), tick)
+    }
+  }
+
+  page = @magazine.pages[position]
+  spec turns = @turnover(position)
+  prove every tick: Tick {
+    if tick >= spell.start
+        and turns.has_header(tick)
+        and spell.lasts_past(page, turns.sent_at(tick)) {
+      spell.has_turn(turns, tick)
+    }
+  } by {
+    spell_goes_on(turns, spell, tick)
+  }
+
   Stamp { edition, subpage, subpages, .. } = spell.stamp
   time_up = spell.since + page.dwell
   published = page.editions.get(edition + 1)?.from
   due = if subpages == 1 { try published } else { min(time_up, published else time_up) }
   start = try @next_header(page.number, none, @tick_at(due))
   now = @time_of(start)
-
-  fresh = first_subpage(page, now)
-  if fresh.subpages != subpages or subpages == 1 {
-    return Spell { start, stamp: fresh, since: now }
+  prove every header in spell.start..start {
+    if turns.has_header(header) { spell.lasts_past(page, turns.sent_at(header)) }
+  } by {
+    if turns.has_header(header) {
+      prove @starts_page(page.number, header)
+      prove turns.sent_at(spell.start) <= turns.sent_at(header) < due
+    }
   }
 
-  if now < time_up {
+  proof spell_goes_on(turns, spell, start - 1)
+
+  fresh = first_subpage(page, now)
+  if fresh.subpages != subpages { return Spell { start, stamp: fresh, since: now } }
+
+  if subpages == 1 or now < time_up {
     return Spell { start, stamp: Stamp { ..fresh, subpage }, since: spell.since }
   }
 
@@ -78,6 +198,8 @@ fn Transmitter.next_spell(self, page: Page, spell: Spell) -> Spell? {
 
 // The first subpage of the latest edition that has been published by this time.
 fn first_subpage(page: Page, time: Time) -> Stamp {
+  claim result.subpages == subpages_at(page, time)
+
   edition = page.edition_at(time)
   Stamp { page: page.number, edition, subpage: 0, subpages: page.editions[edition].subpages.size }
 }

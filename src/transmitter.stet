@@ -3,7 +3,7 @@
 // Packets are numbered from 0 by ticks, and every turn takes the same number of them. So what's on
 // the air at any tick can be worked out directly, without running through the ticks before it.
 // Only the subpage depends on what came before, and rotation.stet works that out.
-part rotation, proofs/transmitter
+part rotation, proofs/rotation, proofs/transmitter
 
 import ./codes { Color, Row }
 import ./magazine { Magazine, Page, Time }
@@ -40,6 +40,19 @@ pub type Transmitter {
   claim schedule.is_spread(@order)
 
   claim is_index(@turns, @magazine.pages, @order)
+
+  // A page's bookmarks are in order, and each has what the rule of rotation gives.
+  claim @bookmarks.size <= @magazine.pages.size and every position, spells in @bookmarks {
+    are_spells(
+      Turnover {
+        order: @order,
+        rows_per_frame: @rows_per_frame,
+        position,
+        page: @magazine.pages[position],
+      },
+      spells,
+    )
+  }
 
 // A page's position in the magazine, and its turns in one loop, from first to last.
 data Turns { page: Size, in_loop: List<Size> }
@@ -80,7 +93,7 @@ pub fn Transmitter.new(
   }
 
   var air = Transmitter { magazine, order, rows_per_frame, turns }
-  air.bookmarks = air.magazine.pages.map(page => air.bookmark(page, until: last_press))
+  air.bookmarks = List.filled_by(air.magazine.pages.size, page => air.bookmark(page, last_press))
   air
 }
 
@@ -178,10 +191,13 @@ pub spec fn Transmitter.starts_page(self, number: PageNumber, tick: Int) -> Bool
 }
 
 // True if this is the page of the turn that begins at `start`, in the latest edition that had been
-// published by then.
+// published by then, and in the subpage that the rotation has come to.
 pub spec fn Transmitter.is_stamp_of_turn(self, start: Int, stamp: Stamp) -> Bool {
   page = @page_at(start)
+  place = place_after(@turnover(@order[start / packets_per_page % @order.size]), start)
   stamp.page == page.number
+    and stamp.subpage == place.subpage
+    and stamp.subpages == place.subpages
     and stamp.edition < page.editions.size
     and every i, edition in page.editions {
       (edition.from <= @sent_at(start)) == (i <= stamp.edition)
@@ -210,34 +226,40 @@ pub spec fn is_from(magazine: Magazine, sent: Packet) -> Bool {
   }
 }
 
-pub fn Transmitter.packet_at(self, tick: Tick) -> Packet {
+// What a turn sends: the page at this position in the magazine, in this edition and subpage.
+pub data Turn { position: Size, stamp: Stamp }
+
+// True if this is what the turn that begins at `start` has to send.
+pub spec fn Transmitter.is_turn(self, start: Int, turn: Turn) -> Bool {
+  turn.position == @order[start / packets_per_page % @order.size]
+    and @is_stamp_of_turn(start, turn.stamp)
+    and turn.stamp.subpage < turn.stamp.subpages
+    and turn.stamp.subpages == @page_at(start).editions[turn.stamp.edition].subpages.size
+}
+
+// The edition is chosen as the turn starts. One that's published part way waits for the next.
+pub fn Transmitter.turn_at(self, start: Tick) -> Turn {
+  proved require start % packets_per_page == 0
+  claim @is_turn(start, result)
+
+  position = @order[start / packets_per_page % @order.size]
+  stamp = first_subpage(@magazine.pages[position], @time_of(start))
+  if stamp.subpages == 1 { return Turn { position, stamp } }
+  Turn { position, stamp: @spell_at(position, start).stamp }
+}
+
+pub fn Transmitter.packet_in(self, turn: Turn, tick: Tick) -> Packet {
+  proved require @is_turn(tick - tick % packets_per_page, turn)
+
   // Each turn sends every row, in order.
   claim result.row == tick % packets_per_page
 
-  // The whole turn is one edition of the page that the loop has there.
+  // The whole turn is one subpage of one edition of the page that the loop has there.
   claim @is_stamp_of_turn(tick - result.row, result.stamp)
 
   // Its text and its links come from the subpage and edition that it's stamped with.
   claim is_from(@magazine, result)
 
-  @packet_in(@turn_at(tick - tick % packets_per_page), tick)
-}
-
-// What a turn sends: the page at this position in the magazine, in this edition and subpage.
-pub data Turn { position: Size, stamp: Stamp }
-
-// The edition is chosen as the turn starts. One that's published part way waits for the next.
-pub fn Transmitter.turn_at(self, start: Tick) -> Turn {
-  position = @order[start / packets_per_page % @order.size]
-  stamp = first_subpage(@magazine.pages[position], @time_of(start))
-  Turn {
-    position,
-    stamp: if stamp.subpages == 1 { stamp } else { @spell_at(position, start).stamp },
-  }
-}
-
-// This is `packet_at` for a caller who has already looked up the tick's turn.
-pub fn Transmitter.packet_in(self, turn: Turn, tick: Tick) -> Packet {
   Turn { position, stamp } = turn
   row = tick % packets_per_page
   edition = @magazine.pages[position].editions[stamp.edition]
@@ -253,7 +275,7 @@ pub fn Transmitter.packet_in(self, turn: Turn, tick: Tick) -> Packet {
 // Returns the first tick, from `from` on, that has the header of this page in a later edition than
 // `held`. Returns none if that never comes.
 pub fn Transmitter.next_header(self, number: PageNumber, held: Size?, from: Tick) -> Tick? {
-  claim if result is some(tick) { tick >= from }
+  claim if result is some(tick) { tick >= from and @starts_page(number, tick) }
 
   // For a page that isn't held, no header is passed over.
   claim if held is none {

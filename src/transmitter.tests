@@ -5,6 +5,8 @@ fn on_air(take drafts: List<samples.Draft>) -> Transmitter {
   Station { drafts, spare: 0, rows_per_frame: 5 }.on_air()
 }
 
+fn Transmitter.packet_at(self, tick: Tick) -> Packet { @packet_in(@turn_at(tick / 25 * 25), tick) }
+
 test "a header has the page's number, the station's name and the time of day" {
   expect header(205, "NEWS", ((24 + 13) * 3600 + 7 * 60 + 9) * 100 + 99)
     == "P205\x03NEWS                      \x0613:07:09".bytes

@@ -209,14 +209,14 @@ fn Session.hear_next<E>(
   notice: fn(Time, Event, Receiver) fails E,
 ) {
   proved require @is_tuned_to(air) and @is_on_time(air)
-  proved require turn == air.turn_at(@tick - @tick % packets_per_page)
+  proved require air.is_turn(@tick - @tick % packets_per_page, turn)
   claim if succeeds { @is_tuned_to(air) and @is_on_time(air) }
   claim @wait is none or @wait == old @wait
   claim @set.digits == (old @set).digits and @set.last_digit_at == (old @set).last_digit_at
 
   // The receiver gets this tick's packet, and no other.
   claim @tick == old @tick + 1
-  claim @set.history == (old @set).history + [air.packet_at(old @tick)]
+  claim @set.history == (old @set).history + [air.packet_in(turn, old @tick)]
 
   // A change of screen is told once, with its packet's time. It's either the end of the wait, or a
   // later edition or another subpage of the page being read.
