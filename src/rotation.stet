@@ -5,10 +5,10 @@
 part of transmitter
 
 // One page, and all that decides when its turns are.
-spec data Turnover { order: List<Size>, rows_per_frame: RowsPerFrame, position: Int, page: Page }
+spec data Timetable { order: List<Size>, rows_per_frame: RowsPerFrame, position: Int, page: Page }
 
-spec fn Transmitter.turnover(self, position: Int) -> Turnover {
-  Turnover {
+spec fn Transmitter.timetable(self, position: Int) -> Timetable {
+  Timetable {
     order: @order,
     rows_per_frame: @rows_per_frame,
     position,
@@ -16,18 +16,18 @@ spec fn Transmitter.turnover(self, position: Int) -> Turnover {
   }
 }
 
-spec fn Turnover.has_header(self, tick: Int) -> Bool {
+spec fn Timetable.has_header(self, tick: Int) -> Bool {
   tick >= 0 and tick % 25 == 0 and @order.size > 0 and @order[tick / 25 % @order.size] == @position
 }
 
-spec fn Turnover.sent_at(self, tick: Int) -> Int { tick / @rows_per_frame * 4 }
+spec fn Timetable.sent_at(self, tick: Int) -> Int { tick / @rows_per_frame * 4 }
 
 // Where a page is in its rotation, and when that subpage's first turn started.
 spec data Place { subpage: Int, subpages: Int, since: Int }
 
 // The rule of rotation, a tick at a time. Before its first turn, a page counts as having no
 // subpages.
-spec fn place_after(turns: Turnover, tick: Int) -> Place {
+spec fn place_after(turns: Timetable, tick: Int) -> Place {
   claim result.subpage == 0 or 0 < result.subpage < result.subpages
 
   if tick < 0 { return Place { subpage: 0, subpages: 0, since: 0 } }
@@ -60,7 +60,7 @@ spec fn Spell.lasts_past(self, page: Page, time: Int) -> Bool {
 }
 
 // True if the page has a turn that starts at this tick, and the spell has what it should carry.
-spec fn Spell.has_turn(self, turns: Turnover, tick: Int) -> Bool {
+spec fn Spell.has_turn(self, turns: Timetable, tick: Int) -> Bool {
   turns.has_header(tick)
     and @stamp.page == turns.page.number
     and @stamp.edition < turns.page.editions.size
@@ -70,7 +70,7 @@ spec fn Spell.has_turn(self, turns: Turnover, tick: Int) -> Bool {
       == Place { subpage: @stamp.subpage, subpages: @stamp.subpages, since: @since }
 }
 
-spec fn are_spells(turns: Turnover, spells: [Spell]) -> Bool {
+spec fn are_spells(turns: Timetable, spells: [Spell]) -> Bool {
   (every spell in spells { spell.has_turn(turns, spell.start) })
     and every i in 1..spells.size { spells[i - 1].start < spells[i].start }
 }
@@ -92,7 +92,7 @@ pub fn Transmitter.next_change(self, stamp: Stamp, from: Tick) -> Tick? {
 
 // Returns a page's bookmarks, up to this time or to its last edition if that's later.
 fn Transmitter.bookmark(self, position: Size, until: Time) -> List<Spell> {
-  claim are_spells(@turnover(position), result)
+  claim are_spells(@timetable(position), result)
 
   page = @magazine.pages[position]
   var bookmarks = List<Spell>()
@@ -101,8 +101,8 @@ fn Transmitter.bookmark(self, position: Size, until: Time) -> List<Spell> {
   end = @tick_at(max(until, page.editions[page.editions.size - 1].from))
   var spell = @first_spell(position), count = 0
   while spell.start < end {
-    invariant spell.has_turn(@turnover(position), spell.start)
-    invariant are_spells(@turnover(position), bookmarks)
+    invariant spell.has_turn(@timetable(position), spell.start)
+    invariant are_spells(@timetable(position), bookmarks)
     invariant every earlier in bookmarks { earlier.start <= spell.start }
 
     spell = @next_spell(position, spell) else break
@@ -115,15 +115,15 @@ fn Transmitter.bookmark(self, position: Size, until: Time) -> List<Spell> {
 
 // Returns the spell that has the turn whose header goes out at this tick.
 fn Transmitter.spell_at(self, position: Size, header: Tick) -> Spell {
-  proved require position < @magazine.pages.size and @turnover(position).has_header(header)
-  claim result.start <= header and result.has_turn(@turnover(position), result.start)
-  claim result.has_turn(@turnover(position), header)
+  proved require position < @magazine.pages.size and @timetable(position).has_header(header)
+  claim result.start <= header and result.has_turn(@timetable(position), result.start)
+  claim result.has_turn(@timetable(position), header)
 
   bookmarks = @bookmarks[position]
   passed = bookmarks.partition_point(bookmark => bookmark.start <= header)
   var spell = if passed == 0 { @first_spell(position) } else { bookmarks[passed - 1] }
   loop {
-    invariant spell.start <= header and spell.has_turn(@turnover(position), spell.start)
+    invariant spell.start <= header and spell.has_turn(@timetable(position), spell.start)
 
     next = @next_spell(position, spell) else return spell
     if next.start > header { return spell }
@@ -132,12 +132,12 @@ fn Transmitter.spell_at(self, position: Size, header: Tick) -> Spell {
 }
 
 fn Transmitter.first_spell(self, position: Size) -> Spell {
-  claim result.has_turn(@turnover(position), result.start)
-  claim every tick in 0..result.start { not @turnover(position).has_header(tick) }
+  claim result.has_turn(@timetable(position), result.start)
+  claim every tick in 0..result.start { not @timetable(position).has_header(tick) }
 
   page = @magazine.pages[position]
   start = @next_header(page.number, none, 0) else panic("every page is in the loop")
-  proof has_not_begun(@turnover(position), start - 1)
+  proof waits_for_turn(@timetable(position), -1, start - 1)
   now = @time_of(start)
   Spell { start, stamp: first_subpage(page, now), since: now }
 }
@@ -145,20 +145,20 @@ fn Transmitter.first_spell(self, position: Size) -> Spell {
 // Returns none if the page never changes again.
 fn Transmitter.next_spell(self, position: Size, spell: Spell) -> Spell? {
   proved require position < @magazine.pages.size
-  proved require spell.has_turn(@turnover(position), spell.start)
+  proved require spell.has_turn(@timetable(position), spell.start)
   claim if result is some(next) {
-    next.start > spell.start and next.has_turn(@turnover(position), next.start)
+    next.start > spell.start and next.has_turn(@timetable(position), next.start)
   }
 
   // Every turn until then is in this spell.
   claim every tick: Tick {
-    if tick >= spell.start and @turnover(position).has_header(tick) {
-      (result is some(next) and next.start <= tick) or spell.has_turn(@turnover(position), tick)
+    if tick >= spell.start and @timetable(position).has_header(tick) {
+      (result is some(next) and next.start <= tick) or spell.has_turn(@timetable(position), tick)
     }
   }
 
   page = @magazine.pages[position]
-  spec turns = @turnover(position)
+  spec turns = @timetable(position)
   prove every tick: Tick {
     if tick >= spell.start
         and turns.has_header(tick)

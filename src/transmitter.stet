@@ -44,7 +44,7 @@ pub type Transmitter {
   // A page's bookmarks are in order, and each has what the rule of rotation gives.
   claim @bookmarks.size <= @magazine.pages.size and every position, spells in @bookmarks {
     are_spells(
-      Turnover {
+      Timetable {
         order: @order,
         rows_per_frame: @rows_per_frame,
         position,
@@ -194,7 +194,7 @@ pub spec fn Transmitter.starts_page(self, number: PageNumber, tick: Int) -> Bool
 // published by then, and in the subpage that the rotation has come to.
 pub spec fn Transmitter.is_stamp_of_turn(self, start: Int, stamp: Stamp) -> Bool {
   page = @page_at(start)
-  place = place_after(@turnover(@order[start / packets_per_page % @order.size]), start)
+  place = place_after(@timetable(@order[start / packets_per_page % @order.size]), start)
   stamp.page == page.number
     and stamp.subpage == place.subpage
     and stamp.subpages == place.subpages
