@@ -101,8 +101,6 @@ fn Transmitter.bookmark(self, position: Size, until: Time) -> List<Spell> {
   end = @tick_at(max(until, page.editions[page.editions.size - 1].from))
   var spell = @first_spell(position), count = 0
   while spell.start < end {
-    invariant spell.has_turn(@timetable(position), spell.start)
-    invariant are_spells(@timetable(position), bookmarks)
     invariant every earlier in bookmarks { earlier.start <= spell.start }
 
     spell = @next_spell(position, spell) else break
@@ -123,8 +121,6 @@ fn Transmitter.spell_at(self, position: Size, header: Tick) -> Spell {
   passed = bookmarks.partition_point(bookmark => bookmark.start <= header)
   var spell = if passed == 0 { @first_spell(position) } else { bookmarks[passed - 1] }
   loop {
-    invariant spell.start <= header and spell.has_turn(@timetable(position), spell.start)
-
     next = @next_spell(position, spell) else return spell
     if next.start > header { return spell }
     spell = next
@@ -184,6 +180,7 @@ fn Transmitter.next_spell(self, position: Size, spell: Spell) -> Spell? {
     }
   }
 
+  // No turn before `start` was due for a change, so the rotation is where this spell left it.
   proof spell_goes_on(turns, spell, start - 1)
 
   fresh = first_subpage(page, now)

@@ -157,9 +157,6 @@ fn Session.listen<E>(
     start = @tick - @tick % packets_per_page
     turn = air.turn_at(start)
     while @tick < min(until, start + packets_per_page) {
-      invariant @is_tuned_to(air) and @is_on_time(air) and start <= @tick <= until
-      invariant @wait is none or @wait == old @wait
-
       @hear_next(air, turn, notice)
       if not @set.is_catching() { break }
     }

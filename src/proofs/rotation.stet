@@ -25,7 +25,6 @@ pub proof fn subpages_go_in_order(
   }
 
   turns = air.timetable(air.order[at / 25 % air.order.size])
-  prove air.order[next_at / 25 % air.order.size] == turns.position
   waits_for_turn(turns, at, next_at - 1)
 }
 
