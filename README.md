@@ -39,11 +39,13 @@ It exits with 1 for a mistake in the script, 2 for a bad option or a file that c
 |-|-|
 | `station NAME` | Goes in every page's header. It has 26 cells. |
 | `page N popularity P` | Starts a page, from 100 to 899. Popularity is a whole number from 0 up, and is 1 if it's left out. |
-| `page N at SECONDS` | Starts a later edition of that page. It has its own rows, and keeps the links unless it gives new ones. |
+| `page N popularity P every SECONDS` | The same, with the time for each of its subpages, in all its editions. That's from 1 to 600, and is 8 if it's left out. |
+| `page N at SECONDS` | Starts a later edition of that page. It has its own rows and subpages, and keeps the links unless it gives new ones. |
+| `next` | Ends one subpage and starts another, with its own 23 rows. An edition may have 99, and they share its links. |
 | `links R G Y B` | Where the red, green, yellow and blue keys lead. Write `-` to skip one. |
 | `\|TEXT` | The next row. A page has 23 rows of 40 cells, in ASCII and 2 by 3 blocks. |
 | `picture TAGS`, then `:PIXELS` lines | Every three lines of `#` and `.` make a row of blocks, which begins with those tags. A picture skips any row that double height covers. |
-| `viewer NAME`, then `SECONDS KEYS` lines | Presses, in order of time. The keys are digits, `red`, `green`, `yellow`, `blue`, `up`, `down` and `reveal`. |
+| `viewer NAME`, then `SECONDS KEYS` lines | Presses, in order of time. The keys are digits, `red`, `green`, `yellow`, `blue`, `up`, `down`, `reveal` and `hold`. |
 
 A half-typed number is forgotten when the next digit comes more than 3 seconds after the one before, and that digit starts a new number. Each gap counts by itself, so three digits may take 6 seconds. Digits that come sooner join up, even after a slip: `0 950` and then `1 100` dials 501.
 
@@ -65,12 +67,42 @@ A script isn't refused because some of it can't be seen, so watch for two things
 - A `|` row under a double-height one is hidden. Leave an empty `|` there.
 - The tags in a station's name run on into the clock. The clock is cyan, so a cyan background hides it, unless the name ends with `{no-background}`.
 
+## Rotating pages
+A long story can rotate through subpages under one number, and a slow reader can hold one.
+
+    page 200 every 12.5
+    |The lifeboat was launched at dawn.
+    next
+    |It found the mayor on a sandbank.
+    next
+    |He says that he meant to be there.
+
+    viewer Ann
+    0 200
+    15 hold
+    30 hold
+
+With `--show waits`, Ann's report is:
+
+    0.24s  200 arrived after 0.24s (subpage 1 of 3)
+    12.96s  200 turned to subpage 2 of 3
+    15.00s  200 held
+    30.00s  200 released
+    30.24s  200 turned to subpage 3 of 3
+    38.24s  200 turned to subpage 1 of 3
+
+Each of a page's turns carries one subpage, and the first turn that starts once that subpage's time is up carries the next. A new edition carries the rotation on if it has as many subpages, and otherwise starts at 1. After a viewer's last press, their page goes once around and stops, until a later edition comes.
+
+`hold` keeps any page as it is, until it's pressed again, a page is dialed or an awaited one arrives. The broadcast goes on meanwhile, so a held page may miss some subpages.
+
+In a script that has any `next`, no press or edition can be later than 604800 seconds, which is a week.
+
 ## How it works
 There are 25 frames a second, and a page's turn takes 25 rows: a header, 23 rows of text and its links. Every page has one turn in the loop, the spare turns are shared in proportion to popularity, and stride scheduling spreads them out.
 
 The old page stays on the screen until the dialed one is whole. With its other room, a receiver guesses the next key: the last link key that was used, and then red, green, yellow, blue, up and down.
 
-Time is simulated, and skips over the rows that a receiver would ignore. With 800 pages, a million page requests take about 4 seconds, or 7 with 1.4 GB of screens.
+Time is simulated, and skips over the rows that a receiver would ignore. With 800 pages, a million page requests take about 4 seconds, or 7 with 1.4 GB of screens. A hundred viewers who each watch a few minutes of 800 rotating pages, at the end of the week, take about a second. A receiver catches every subpage of the pages that it has, so one that has four fast pages for a whole week between two presses takes a second or two by itself.
 
 ## What's proved
 The proofs start from the magazine and the presses once they've been read. They end at the events and the receiver's screen, before those are drawn and printed.
@@ -81,10 +113,15 @@ The proofs start from the magazine and the presses once they've been read. They 
 - **Repeats are spread out.** A page with n turns in a loop of N comes around at least every N / n + k turns, also from one loop into the next. Here k is how many different numbers of turns the pages have. In a long loop k can be in the hundreds, and a popular page can then have a gap that's ten times its usual one.
 - **Only the set number of rows goes between two frames.** Every twenty-fifth of a second has exactly that many.
 
+**Subpages**
+- **Each turn carries the right subpage,** by the rule under "Rotating pages", applied to every turn from the start.
+- **Subpages go out in order, each for at least its time, and none is skipped,** however unpopular or often updated the page, unless an edition changes their number. That a viewer sees each of them is only tested.
+
 **The screen**
-- **Editions are never mixed.** A turn sends the latest edition that had been published when it started. Every screen that a viewer gets has all the text and links of one edition in the magazine, with each row in its place. Up and down lead to the pages on either side. What's in the header is only tested.
-- **A receiver shows only what it heard.** Whatever it hears, in any order, its screen has every row of one edition, byte for byte as they came.
-- **Catching ahead never discards the page being read.** That page stays exactly as it is, unless the page that the viewer dialed, or a later edition of the same page, takes its place.
+- **Subpages and editions are never mixed.** A turn sends the latest edition that had been published when it started. Every screen that a viewer gets has all the text of one subpage and the links of its edition in the magazine, with each row in its place. Up and down lead to the pages on either side. What's in the header is only tested.
+- **A receiver shows only what it heard.** Whatever it hears, in any order, its screen has every row of one subpage of one edition, byte for byte as they came.
+- **Catching ahead never discards the page being read.** That page stays exactly as it is, unless the page that the viewer dialed, or another subpage or a later edition of the same page, takes its place.
+- **A held page stays.** Nothing that's broadcast changes the screen during a hold, except the page that the viewer is waiting for. Only that page's arrival, a dial or the hold key ends the hold.
 - **Pages stay while there's room.** A receiver never lets a whole page go while one of its four slots is empty.
 - **A key dials the page that it asks for, and nothing else dials.** That's the number that three digits spell, with no gap over 3 seconds, or the key's link in the edition on the screen.
 - **A pause undoes any slip.** If a viewer leaves the digits alone for more than 3 seconds, and then types a page's number with no gap over 3 seconds, that page is dialed, whatever they typed before.
@@ -93,17 +130,18 @@ The proofs start from the magazine and the presses once they've been read. They 
 - **A dialed page comes.** A page of the magazine is shown at once, or by the end of the first turn of it that starts after the press, unless the viewer dials another first. That's within a loop and a turn, rounded up to whole frames, and within the page's own longest wait, which `--show schedule` prints.
 - **The wait is the one that the viewer had.** It runs from the press that first dialed the page to the frame with its last row, or to the press that gave it up. Every wait ends in one of those two events, and a page is only called missing if it isn't in the magazine.
 
-A receiver can't hold a fifth page, since its memory is an array of four. The proofs don't say that the program finishes, or that it never panics.
+A receiver can't store a fifth page, since its memory is an array of four. The proofs don't say that the program finishes, or that it never panics.
 
 ## What's only tested
 - Which pages are caught ahead and which give up their room, what the reveal key does, and that forgetting a half-typed number prints nothing.
-- That a held page is kept up to date, and that a receiver hears each row at most once. Skipping ahead in time is proved never to miss the dialed page, and for the rest it's compared with a frame-by-frame run.
+- That a viewer sees each subpage of a page that they've never held, in order, and when a page stops turning after their last press.
+- That a page in the receiver is kept up to date, also once a hold has ended, and that a receiver hears each row at most once. Skipping ahead in time is proved never to miss the dialed page, and for the rest it's compared with a frame-by-frame run.
 - That a viewer who comes back to a page doesn't get an earlier edition than before, and that a page's printed longest wait is at most 0.05s over the real one.
 - Reading the script and the options, writing the header, decoding the control bytes, and drawing.
 - Printing the events, the summary and the schedule, and the exit codes.
 
-A script plays 800 pages to 100 viewers on the built program. From what's printed, it checks each screen's rows and edition, where each key led, and when each page arrived.
+A script plays 800 pages to 100 viewers on the built program. From what's printed, it checks each screen's rows and edition, where each key led, and when each page arrived. Another compares the captions and the subpage on each screen with a plain model of the broadcast and the receiver, for 200 small stations and for 800 rotating pages at the end of the week.
 
 ## What's checked as it runs
-- That the script's reader hands over pages, editions and presses in order, and presses within the time limit.
+- That the script's reader hands over pages, editions and presses in order, presses within the time limit, and from 1 to 99 subpages in each edition.
 - Indexes and arithmetic that aren't proved safe.
