@@ -1,6 +1,6 @@
 // The pages that a station has to send.
 import ./codes { Row, screen_rows }
-import ./packet { PageNumber, max_subpages }
+import ./packet { PageNumber, RevealDelay, max_subpages }
 import ./schedule { Popularity }
 
 // Hundredths of a second since the station went on the air.
@@ -13,7 +13,7 @@ pub const body_rows = screen_rows - 1
 
 pub type Body = [Row; body_rows]
 
-pub data Edition { from: Time, subpages: List<Body>, links: Row }
+pub data Edition { from: Time, subpages: List<Body>, links: Row, reveal_delay: RevealDelay? = none }
   where 1 <= subpages.size <= max_subpages
 
 // How long each of a page's subpages stays on the air, which is from 1 to 600 seconds.

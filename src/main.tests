@@ -504,6 +504,22 @@ test "a mistake in a script with subpages is reported with its line" with scenar
   })
 }
 
+test "a mistake in a `reveal` line is reported with its line" with scenarios {
+  with_tool(() => {
+    expect run_command("--show waits", input: "page 300\n|\{conceal}Yes\nreveal 0.99\n")
+      == CommandResult {
+        exit_code: 1,
+        stderr: "carousel: line 3: `reveal` takes from 1 to 600 seconds, to two places at most\n",
+      }
+
+    expect run_command("--show waits", input: "page 300\nreveal 600\nviewer Ann\n0 300\nreveal 5\n")
+      == CommandResult {
+        exit_code: 1,
+        stderr: "carousel: line 5: `reveal SECONDS` belongs under a page\n",
+      }
+  })
+}
+
 test "the help is printed whole, on standard output" with scenarios {
   with_tool(() => {
     result = run_command(each("--help", "-h", "in --plain --help"))

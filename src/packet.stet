@@ -32,6 +32,9 @@ pub fn Stamp.replaces(self, stored: Stamp) -> Bool {
 
 pub data Packet { stamp: Stamp, row: RowNumber, bytes: Row }
 
+// How long a page is on a screen before it reveals itself, which is from 1 to 600 seconds.
+pub type RevealDelay = Int where 100 <= it <= 60_000
+
 // The keys that lead from one page to another.
 pub type Link = red | green | yellow | blue | up | down
 

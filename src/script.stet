@@ -5,7 +5,7 @@ import ./magazine {
   Body, Dwell, Edition, Magazine, Page, Time, body_rows, max_name_size, max_seconds,
 }
 import ./markup
-import ./packet { Link, PageNumber, max_subpages }
+import ./packet { Link, PageNumber, RevealDelay, max_subpages }
 import ./receiver { Key }
 import ./schedule { Popularity }
 import ./screen
@@ -35,6 +35,8 @@ table Problem      | message: Str {
   too_many_rows    | "a page has only 23 rows"
   stray_next       | "`next` belongs under a page"
   too_many_nexts   | "an edition has at most 99 subpages"
+  bad_reveal       | "`reveal` takes from 1 to 600 seconds, to two places at most"
+  stray_reveal     | "`reveal SECONDS` belongs under a page"
   no_picture       | "pixels need a `picture` line above them"
   bad_viewer_name  | "a viewer needs a name, with no control characters"
   bad_key          | "expected keys: digits, red, green, yellow, blue, up, down, reveal or hold"
@@ -127,7 +129,7 @@ fn Parser.read_line(edit self, bytes: [u8]) {
         @viewers[@viewers.size - 1].add_presses(time, rest)
         @latest = max(@latest, time)
       }
-      else => fail Problem.unknown_line
+      else => fail if word == "reveal" { Problem.stray_reveal } else { Problem.unknown_line }
     }
   }
 }
@@ -198,6 +200,8 @@ fn Desk.read_line(edit self, edit edition: Edition, line: Str, word: Str, rest: 
     @picture = Picture { margin: markup.picture_margin(rest) }
   } else if word == "links" {
     edition.links = parse_links(rest)
+  } else if word == "reveal" {
+    edition.reveal_delay = parse_reveal_delay(rest)
   } else {
     fail Problem.unknown_line
   }
@@ -273,6 +277,11 @@ fn parse_popularity(word: Str) -> Popularity {
 fn parse_dwell(word: Str) -> Dwell {
   time = parse_time(word) catch _ { fail Problem.bad_dwell }
   Dwell.of(time) else fail Problem.bad_dwell
+}
+
+fn parse_reveal_delay(text: Str) -> RevealDelay {
+  time = parse_time(text) catch _ { fail Problem.bad_reveal }
+  RevealDelay.of(time) else fail Problem.bad_reveal
 }
 
 fn parse_time(word: Str) -> Time {

@@ -12,6 +12,7 @@ const sample = """
     :##
     :#.
     :#.
+    reveal 2.5
     :.#
     | after
   page 100 at 1.5
@@ -35,6 +36,7 @@ test "a script with one of everything" {
   expect first.subpages[0][..4]
     == [row(`{red-blocks}🬕`), row(`{red-blocks}🬁`), row(" after"), row("")]
   expect Link.all[..4].map(link => packet.read_link(first.links, link)) == [300, none, 899, none]
+  expect first.reveal_delay == 250
   expect second.from == 150 and second.links == first.links
   expect second.subpages[0][..2] == [row("second"), row("")]
 
@@ -121,6 +123,26 @@ test "the first late line is the mistake, even if the `next` comes after it" {
     line: 2,
     message: Problem.after_week.message,
   }
+}
+
+fn reveal_delays(lines: Str) -> List<RevealDelay?> {
+  parse("page 100\n{lines}").magazine.pages[0].editions.map(edition => edition.reveal_delay)
+}
+
+test "an edition's last `reveal` line covers it, wherever that stands, and isn't inherited" {
+  expect reveal_delays("|reveal 5") == [none]
+  expect reveal_delays("reveal 600\nnext\n|row\nreveal\t1\nnext") == [100]
+  expect reveal_delays("reveal 600\npage 100 at 1\npage 100 at 2\nreveal 2.51")
+    == [60_000, none, 251]
+}
+
+test "mistakes in a `reveal` line" {
+  expect_refused(
+    "reveal " + each("", "0", "0.99", "600.01", "1.234", "-1", "5s", "5 6"),
+    :bad_reveal,
+  )
+  expect_refused(each("viewer a", "station TV") + "\nreveal " + each("", "5"), :stray_reveal)
+  expect parse("reveal 5\npage 100") fails Mistake { line: 1, .. }
 }
 
 // A line of pixels in a picture that's one cell wide. Its bits are the left and the right pixel.
