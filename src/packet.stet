@@ -1,5 +1,5 @@
 // What goes over the air. A page is sent as 25 packets in a row: its header, 23 rows of text, and
-// a row of links that's never displayed.
+// a row that's never displayed, which has its links and its time to reveal itself.
 import ./codes { Row, screen_rows }
 
 pub type PageNumber = Int where 100 <= it <= 899
@@ -52,4 +52,18 @@ pub fn write_link(edit bytes: Row, link: Link, page: PageNumber) {
   }
 
   bytes.store_le16(2 * Int(link), u16(page))
+}
+
+// The last 16 bits of that row are the delay. Anything out of its range means that there's none.
+const reveal_delay_at = codes.columns - 2
+
+pub fn read_reveal_delay(bytes: Row) -> RevealDelay? {
+  RevealDelay.of(bytes.load_le16(reveal_delay_at))
+}
+
+pub fn write_reveal_delay(edit bytes: Row, delay: RevealDelay?) {
+  claim read_reveal_delay(bytes) == delay
+  claim every link: Link { read_link(bytes, link) == read_link(old bytes, link) }
+
+  bytes.store_le16(reveal_delay_at, u16(delay else 0))
 }

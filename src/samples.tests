@@ -18,6 +18,7 @@ pub data Draft {
   links: [SamplePage?; 4],
   subpages: FewSubpages = 1,
   dwell: ShortDwell = 100,
+  reveal_delay: ShortDwell? = none,
 }
 
 pub data Station {
@@ -41,8 +42,9 @@ pub fn draft(
   after: Pause = 0,
   subpages: FewSubpages = 1,
   dwell: ShortDwell = 100,
+  reveal_delay: ShortDwell? = none,
 ) -> Draft {
-  Draft { page, after, popularity: 1, links, subpages, dwell }
+  Draft { page, after, popularity: 1, links, subpages, dwell, reveal_delay }
 }
 
 // A page's first draft is on the air from the start, and each of the others follows the one before.
@@ -70,7 +72,7 @@ pub fn Station.on_air(self) -> Transmitter {
         if target is some(page) { packet.write_link(edit links, Link.all[key], page) }
       }
 
-      editions.push(Edition { from, subpages, links })
+      editions.push(Edition { from, subpages, links, reveal_delay: one.reveal_delay })
     }
 
     if not editions.is_empty() { pages.push(Page { number, popularity, dwell, editions }) }

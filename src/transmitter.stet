@@ -6,7 +6,7 @@
 part rotation, proofs/rotation, proofs/transmitter
 
 import ./codes { Color, Row }
-import ./magazine { Magazine, Page, Time }
+import ./magazine { Edition, Magazine, Page, Time }
 import ./packet { Link, Packet, PageNumber, Stamp, header_row, links_row, packets_per_page }
 import ./schedule
 
@@ -214,6 +214,9 @@ pub spec fn is_from(magazine: Magazine, sent: Packet) -> Bool {
       and sent.stamp.subpages == edition.subpages.size
       and edition.subpages.get(sent.stamp.subpage) is some(body)
       and (if header_row < sent.row < links_row { sent.bytes == body[sent.row - 1] })
+      and (if sent.row == links_row {
+        packet.read_reveal_delay(sent.bytes) == edition.reveal_delay
+      })
       and if sent.row == links_row {
         every link: Link {
           packet.read_link(sent.bytes, link) == match link {
@@ -265,7 +268,7 @@ pub fn Transmitter.packet_in(self, turn: Turn, tick: Tick) -> Packet {
   edition = @magazine.pages[position].editions[stamp.edition]
   bytes = match row {
     packet.header_row => header(stamp.page, @magazine.name, @time_of(tick))
-    packet.links_row => @with_neighbors(edition.links, position)
+    packet.links_row => @last_row(edition, position)
     else => edition.subpages[stamp.subpage][row - 1]
   }
 
@@ -299,11 +302,12 @@ pub fn Transmitter.next_header(self, number: PageNumber, held: Size?, from: Tick
 }
 
 // The up and down keys lead to the nearest pages that exist, and wrap around at the ends.
-fn Transmitter.with_neighbors(self, links: Row, position: Size) -> Row {
+fn Transmitter.last_row(self, edition: Edition, position: Size) -> Row {
   pages = @magazine.pages
-  var bytes = links
+  var bytes = edition.links
   packet.write_link(edit bytes, :up, pages[(position + 1) % pages.size].number)
   packet.write_link(edit bytes, :down, pages[(position + pages.size - 1) % pages.size].number)
+  packet.write_reveal_delay(edit bytes, edition.reveal_delay)
   bytes
 }
 

@@ -27,6 +27,11 @@ test "each edition is sent with its own links" {
     == [103, none, none, 104, 100, 100]
 }
 
+test "each edition is sent with its own time to reveal itself" {
+  air = on_air([draft(100, reveal_delay: 251), draft(100)])
+  expect [24, 49].map(tick => packet.read_reveal_delay(air.packet_at(tick).bytes)) == [251, none]
+}
+
 test "an edition that's published during a turn waits for the next" {
   // A turn takes 0.20 seconds, and the editions come at 0.01 and at 0.40.
   air = on_air([draft(100), draft(100, after: 0), draft(100, after: 38)])
