@@ -459,6 +459,264 @@ test "holding and releasing print no screen" with scenarios {
   })
 }
 
+test "a quiz page reveals its own answer" with scenarios {
+  input = """
+    station QUIZ TV
+    page 300
+    reveal 5
+    |What has keys but no locks?
+    |\{conceal}A piano.
+    viewer Ann
+    0 300
+    """
+  header = "P300 QUIZ TV                    00:00:00"
+  expected = "== Ann ==\n0.96s  300 arrived after 0.96s\n"
+    + plain_screen(header, "What has keys but no locks?")
+    + "5.96s  300 revealed itself\n"
+    + plain_screen(header, "What has keys but no locks?", " A piano.")
+    + "\nviewer  pages  ready  gave up  waited  longest\n"
+    + "Ann         1      0        0   0.96s    0.96s\n"
+  with_tool(() => {
+    expect run_command("--plain {slowly}", input: input) == CommandResult { stdout: expected }
+  })
+}
+
+test "the reveal key cancels the count, and dialing the page again restarts it" with scenarios {
+  input = """
+    page 300
+    reveal 2.51
+    |\{conceal}Yes
+    viewer Ann
+    0 300
+    2 reveal
+    3 reveal
+    viewer Bob
+    0 300
+    5 reveal
+    viewer Cy
+    0 300
+    3.47 reveal
+    viewer Di
+    0 300
+    3 300
+    """
+  expected = """
+    == Ann ==
+    0.96s  300 arrived after 0.96s
+    2.00s  revealed
+    3.00s  concealed
+
+    == Bob ==
+    0.96s  300 arrived after 0.96s
+    3.47s  300 revealed itself
+    5.00s  concealed
+
+    == Cy ==
+    0.96s  300 arrived after 0.96s
+    3.47s  revealed
+
+    == Di ==
+    0.96s  300 arrived after 0.96s
+    3.00s  300 was ready, with no wait
+    5.51s  300 revealed itself
+
+    viewer  pages  ready  gave up  waited  longest
+    Ann         1      0        0   0.96s    0.96s
+    Bob         1      0        0   0.96s    0.96s
+    Cy          1      0        0   0.96s    0.96s
+    Di          2      1        0   0.96s    0.96s
+
+    """
+  expect_waits(input, expected)
+}
+
+test "each subpage reveals itself, also the one where the page stops turning" with scenarios {
+  input = """
+    page 300 every 4
+    |One\{conceal}A
+    next
+    |Two\{conceal}B
+    reveal 600
+    next
+    reveal 3
+    |Three\{conceal}C
+    viewer Ann
+    0 300
+    """
+  expected = """
+    == Ann ==
+    0.96s  300 arrived after 0.96s (subpage 1 of 3)
+    3.96s  300 revealed itself
+    4.96s  300 turned to subpage 2 of 3
+    7.96s  300 revealed itself
+    8.96s  300 turned to subpage 3 of 3
+    11.96s  300 revealed itself
+
+    viewer  pages  ready  gave up  waited  longest
+    Ann         1      0        0   0.96s    0.96s
+
+    """
+  expect_waits(input, expected)
+}
+
+test "a reveal comes before the rows at the same instant, and is dropped if it's any later"
+    with scenarios {
+  input = """
+    page 300 every 2
+    reveal 2
+    next
+    page 301 every 2
+    reveal 2.01
+    next
+    viewer Ann
+    0 300
+    viewer Bob
+    0 301
+    """
+  expected = """
+    == Ann ==
+    0.96s  300 arrived after 0.96s (subpage 1 of 2)
+    2.96s  300 revealed itself
+    2.96s  300 turned to subpage 2 of 2
+    4.96s  300 revealed itself
+
+    == Bob ==
+    1.96s  301 arrived after 1.96s (subpage 1 of 2)
+    3.96s  301 turned to subpage 2 of 2
+    5.97s  301 revealed itself
+
+    viewer  pages  ready  gave up  waited  longest
+    Ann         1      0        0   0.96s    0.96s
+    Bob         1      0        0   1.96s    1.96s
+
+    """
+  expect_waits(input, expected)
+}
+
+test "each edition has its own count, or none" with scenarios {
+  input = """
+    page 300
+    reveal 5
+    page 300 at 3
+    reveal 4
+    page 300 at 10
+    reveal 4
+    page 300 at 12
+    viewer Ann
+    0 300
+    """
+  expected = """
+    == Ann ==
+    0.96s  300 arrived after 0.96s
+    3.96s  300 changed to edition 2
+    7.96s  300 revealed itself
+    10.96s  300 changed to edition 3
+    12.96s  300 changed to edition 4
+
+    viewer  pages  ready  gave up  waited  longest
+    Ann         1      0        0   0.96s    0.96s
+
+    """
+  expect_waits(input, expected)
+}
+
+test "the count runs on through keys that print no screen, and only while the page is on it"
+    with scenarios {
+  input = """
+    page 100
+    links 300
+    page 200
+    page 300
+    reveal 2
+    page 400
+    page 500
+    page 600
+    viewer Ann
+    0 100
+    20 red
+    21 green
+    21.5 777
+    viewer Bob
+    0 300
+    3.5 100
+    viewer Cy
+    0 100
+    20 red
+    21 100
+    30 red
+    """
+  expected = """
+    == Ann ==
+    0.96s  100 arrived after 0.96s
+    20.00s  300 was ready, with no wait
+    21.00s  green leads nowhere
+    21.50s  777 isn't in the magazine
+    22.00s  300 revealed itself
+
+    == Bob ==
+    2.96s  300 arrived after 2.96s
+    4.96s  300 revealed itself
+    6.96s  100 arrived after 3.46s
+
+    == Cy ==
+    0.96s  100 arrived after 0.96s
+    20.00s  300 was ready, with no wait
+    21.00s  100 was ready, with no wait
+    30.00s  300 was ready, with no wait
+    32.00s  300 revealed itself
+
+    viewer  pages  ready  gave up  waited  longest
+    Ann         2      1        0   0.96s    0.96s
+    Bob         2      0        0   6.42s    3.46s
+    Cy          4      3        0   0.96s    0.96s
+
+    """
+  expect_waits(input, expected)
+}
+
+// Gives the captions that follow page 300's arrival at 0.96s. It's due to reveal itself at 2.96s.
+fn after_quiz_arrives(presses: Str) -> List<Text> {
+  others = [400, 500, 600, 700, 800].map(page => "page {page}\n").join("")
+  input = "page 300\nreveal 2\n{others}viewer Ann\n0 300\n{presses}"
+  result = run_command("--show waits {slowly}", input: input)
+  expect result.exit_code == 0 and result.stderr == ""
+  result.stdout.cut_text("\n\n").0.lines()[2..].map(line => "{line}")
+}
+
+test "a page that reveals itself leaves a half-typed number alone" with scenarios {
+  with_tool(() => {
+    expect after_quiz_arrives("2 77\n3 7")
+      == ["2.96s  300 revealed itself", "3.00s  777 isn't in the magazine"]
+  })
+}
+
+test "a hold doesn't stop the count, but keeps the reveal back until it ends" with scenarios {
+  with_tool(() => {
+    held = "1.00s  300 held"
+    expect after_quiz_arrives("1 hold") == [held]
+    expect after_quiz_arrives("2.96 hold") == ["2.96s  300 held"]
+    expect after_quiz_arrives("1 hold\n2 hold")
+      == [held, "2.00s  300 released", "2.96s  300 revealed itself"]
+    expect after_quiz_arrives("1 hold\n5 red\n9.01 hold")
+      == [held, "5.00s  red leads nowhere", "9.01s  300 released", "9.01s  300 revealed itself"]
+    expect after_quiz_arrives("1 hold\n9 777")
+      == [held, "9.00s  777 isn't in the magazine", "9.00s  300 revealed itself"]
+    expect after_quiz_arrives("1 hold\n9 700")
+      == [held, "9.00s  300 revealed itself", "10.96s  700 arrived after 1.96s"]
+  })
+}
+
+test "a reveal that a hold kept back gives way to presses, and to an awaited page" with scenarios {
+  with_tool(() => {
+    (held, released) = ("1.00s  300 held", "9.00s  300 released")
+    expect after_quiz_arrives("1 hold\n9 hold hold") == [held, released, "9.00s  300 held"]
+    expect after_quiz_arrives("1 hold\n5 reveal\n9 hold") == [held, "5.00s  revealed", released]
+    expect after_quiz_arrives("1 hold\n9 300")
+      == [held, "9.00s  300 was ready, with no wait", "11.00s  300 revealed itself"]
+    expect after_quiz_arrives("1 700 hold") == [held, "4.96s  700 arrived after 3.96s"]
+  })
+}
+
 test "screens are in color unless they're plain" with scenarios {
   with_tool(() => {
     expect run_command("in").stdout.contains("P100 \x1b[0;38;5;226;48;5;16mTV")

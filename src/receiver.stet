@@ -309,6 +309,9 @@ pub fn Receiver.hear(edit self, heard: Packet) -> Bool {
   is_shown
 }
 
+// Unlike the key, this never conceals, and it leaves a half-typed number alone.
+pub fn Receiver.reveal_itself(edit self) { @is_revealed = true }
+
 pub fn Receiver.is_catching(self) -> Bool { @catching is not none }
 
 // Calls `visit` with each page that the receiver is listening for, and the stamp of what it has of

@@ -88,6 +88,7 @@ fn add_caption(edit out: Text, time: Time, event: Event, set: Receiver) {
     }
     :turned(stamp) => out.add("  {stamp.page} turned to {subpage_name(stamp)}")
     :toggled_reveal => out.add(if set.is_revealed { "  revealed" } else { "  concealed" })
+    :revealed_itself(page) => out.add("  {page} revealed itself")
     :held(page) => out.add("  {page} held")
     :released(page) => out.add("  {page} released")
     :nothing_to_hold => out.add("  nothing to hold")
@@ -105,9 +106,10 @@ fn add_subpage(edit out: Text, set: Receiver) {
 fn subpage_name(stamp: Stamp) -> Text { "subpage {stamp.subpage + 1} of {stamp.subpages}" }
 
 table changes_screen(event: Event) -> Bool {
-  :ready(_) or :arrived(_, _) or :updated(_) or :turned(_) or :toggled_reveal => true
-  :gave_up(_, _) or :missing(_) or :no_link(_)                                => false
-  :held(_) or :released(_) or :nothing_to_hold                                => false
+  :ready(_) or :arrived(_, _) or :updated(_) or :turned(_) => true
+  :toggled_reveal or :revealed_itself(_)                   => true
+  :gave_up(_, _) or :missing(_) or :no_link(_)             => false
+  :held(_) or :released(_) or :nothing_to_hold             => false
 }
 
 fn add_screen(edit out: Text, set: Receiver, look: Look) {
@@ -135,7 +137,7 @@ fn Tally.count(edit self, event: Event) {
       @add_wait(waited)
     }
     :missing(_) | :updated(_) | :turned(_) | :toggled_reveal | :no_link(_) => {}
-    :held(_) | :released(_) | :nothing_to_hold => {}
+    :held(_) | :released(_) | :nothing_to_hold | :revealed_itself(_) => {}
   }
 }
 

@@ -1,5 +1,7 @@
 // One page in a receiver's memory, which is assembled a row at a time.
-import ./packet { Link, Packet, PageNumber, Stamp, header_row, links_row, packets_per_page }
+import ./packet {
+  Link, Packet, PageNumber, RevealDelay, Stamp, header_row, links_row, packets_per_page,
+}
 
 type Filled = Int where 1 <= it <= packets_per_page
 
@@ -39,4 +41,10 @@ pub fn Sheet.link(self, link: Link) -> PageNumber? {
   require @is_complete()
 
   packet.read_link(@packets[links_row].bytes, link)
+}
+
+pub fn Sheet.reveal_delay(self) -> RevealDelay? {
+  require @is_complete()
+
+  packet.read_reveal_delay(@packets[links_row].bytes)
 }

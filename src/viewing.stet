@@ -17,6 +17,7 @@ pub type Event =
   | updated(Stamp)                     // the page on the screen has a new edition
   | turned(Stamp)                      // it has another subpage of the same edition
   | toggled_reveal
+  | revealed_itself(PageNumber)
   | held(PageNumber)
   | released(PageNumber)
   | nothing_to_hold
@@ -28,6 +29,7 @@ type Session {
   set: Receiver = Receiver(),
   wait: Wait? = none,
   tick: Tick = 0,
+  reveal_at: Time? = none,  // When the page on the screen is due to reveal itself.
 
   // The subpages of the screen's edition that have been on it since the last press. This is none
   // while there are presses to come.
@@ -110,8 +112,9 @@ pub fn watch<E>(air: Transmitter, presses: [Press], notice: fn(Time, Event, Rece
     invariant session.set.digits == half_typed(presses, i)
     invariant session.set.digits == [] or session.set.last_digit_at == presses[i - 1].time
 
-    // A press comes before any rows that are sent at the same instant.
+    // A press comes before a reveal that's due, and any rows that are sent, at the same instant.
     session.listen(air, until: air.tick_at(press.time), notice)
+    session.reveal_before(air, press.time, notice)
     session.press(air, press, notice)
 
     // A number that's typed after a pause is dialed, whatever was typed before.
@@ -122,6 +125,7 @@ pub fn watch<E>(air: Transmitter, presses: [Press], notice: fn(Time, Event, Rece
   session.last_round = []
   session.count_screen()
   session.listen(air, until: Size.largest(), notice)
+  session.reveal_before(air, Size.largest(), notice)
 
   proof if session.wait is some(wait) {
     transmitter.every_page_goes_by(air, wait.page, wait.since, session.tick)
@@ -157,6 +161,8 @@ fn Session.listen<E>(
     start = @tick - @tick % packets_per_page
     turn = air.turn_at(start)
     while @tick < min(until, start + packets_per_page) {
+      // A reveal comes before any rows that are sent at the same instant.
+      if @reveal_at is not none { @reveal_before(air, air.time_of(@tick) + 1, notice) }
       @hear_next(air, turn, notice)
       if not @set.is_catching() { break }
     }
@@ -197,6 +203,26 @@ fn Session.count_screen(edit self) {
   stamp = @set.screen()?.stamp else return
   seen.retain(earlier => earlier.page == stamp.page and earlier.edition == stamp.edition)
   seen.push_unique(stamp)
+}
+
+fn Session.start_countdown(edit self, now: Time) {
+  @reveal_at = @set.screen()?.reveal_delay().map(delay => now + delay)
+}
+
+// Reveals the screen if that was due before this time, unless it's held. This is called ahead of
+// whatever happens next, so the receiver never has to wake, or stay on, to hear more for it.
+fn Session.reveal_before<E>(
+  edit self,
+  air: Transmitter,
+  time: Time,
+  notice: fn(Time, Event, Receiver) fails E,
+) {
+  due = @reveal_at else return
+  if due >= time or @set.is_holding { return }
+  page = @set.screen()?.stamp.page else panic("a countdown is for the page on the screen")
+  @reveal_at = none
+  @set.reveal_itself()
+  @tell(air, due, :revealed_itself(page), notice)
 }
 
 fn Session.hear_next<E>(
@@ -258,6 +284,7 @@ fn Session.hear_next<E>(
   @count_screen()
 
   now = air.time_of(tick)
+  @start_countdown(now)
   proof if old @wait is some(wait) {
     transmitter.every_page_goes_by(air, wait.page, wait.since, tick)
   }
@@ -307,10 +334,17 @@ fn Session.press<E>(
   }
 
   now = press.time
+
+  // A reveal that a hold has kept back is due as soon as a key ends the hold.
+  @reveal_at = @reveal_at.map(due => max(due, now))
+
   match @set.press(press.key, now) {
     :none_yet => {}
     :no_link(link) => @tell(air, now, :no_link(link), notice)
-    :toggled_reveal => if @set.screen() is not none { @tell(air, now, :toggled_reveal, notice) }
+    :toggled_reveal => {
+      @reveal_at = none
+      if @set.screen() is not none { @tell(air, now, :toggled_reveal, notice) }
+    }
     :toggled_hold(page) => {
       @tell(air, now, if @set.is_holding { :held(page) } else { :released(page) }, notice)
     }
@@ -324,6 +358,7 @@ fn Session.press<E>(
       }
 
       if @is_showing(page) {
+        @start_countdown(now)
         @tell(air, now, :ready(page), notice)
       } else if air.has_page(page) {
         @wait = Wait { page, since: now }
@@ -364,6 +399,7 @@ spec fn Session.is_true(self, air: Transmitter, time: Time, event: Event) -> Boo
     :missing(page) => @set.dialed == page and not air.magazine.pages.any(one => one.number == page)
     :updated(stamp) | :turned(stamp) => showing == stamp
     :toggled_reveal => showing is not none
+    :revealed_itself(page) => showing?.page == page and @set.is_revealed and not @set.is_holding
     :held(page) => showing?.page == page and @set.is_holding
     :released(page) => showing?.page == page and not @set.is_holding
     :nothing_to_hold => showing is none

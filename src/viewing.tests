@@ -108,7 +108,7 @@ fn has_seen_all(screens: [Stamp?]) -> Bool {
 }
 
 // The plain version runs frame by frame, and gives the receiver every packet, apart from those that
-// would turn a page that has stopped.
+// would turn a page that has stopped. It looks for a reveal at each hundredth of a second.
 test "skipping ahead changes nothing" (station: Station, steps: List<Step>) {
   air = station.on_air()
   presses = presses_for(steps.first_items(20))
@@ -117,11 +117,11 @@ test "skipping ahead changes nothing" (station: Station, steps: List<Step>) {
     for edition in page.editions { last_change = max(last_change, edition.from) }
   }
 
-  // That leaves time for a page to arrive and for three subpages of 3 seconds.
-  frames = last_change / 4 + 5 * air.duration_of(air.order.size) / 4 + 3 * 75 + 25
+  // That leaves time for a page to arrive and for three subpages and a reveal of 3 seconds each.
+  frames = last_change / 4 + 5 * air.duration_of(air.order.size) / 4 + 4 * 75 + 25
   var session = Session {}, pressed = 0, expected = List<Seen>(), since_press = List<Stamp?>()
-  for frame in 0..frames {
-    while presses.get(pressed) is some(press) and press.time <= 4 * frame {
+  for now in 0..4 * frames {
+    while presses.get(pressed) is some(press) and press.time == now {
       session.press(air, press, (time, event, set) => {
         expected.push(Seen { time, event, screen: set.screen()?.stamp })
       })
@@ -130,6 +130,11 @@ test "skipping ahead changes nothing" (station: Station, steps: List<Step>) {
       since_press = [session.set.screen()?.stamp]
     }
 
+    session.reveal_before(air, now + 1, (_, event, set) => {
+      expected.push(Seen { time: now, event, screen: set.screen()?.stamp })
+    })
+
+    if now % 4 != 0 { continue }
     for _ in 0..station.rows_per_frame {
       turn = air.turn_at(session.tick / 25 * 25)
       if pressed == presses.size
@@ -141,7 +146,7 @@ test "skipping ahead changes nothing" (station: Station, steps: List<Step>) {
 
       session.hear_next(air, turn, (_, event, set) => {
         since_press.push(set.screen()?.stamp)
-        expected.push(Seen { time: 4 * frame, event, screen: set.screen()?.stamp })
+        expected.push(Seen { time: now, event, screen: set.screen()?.stamp })
       })
     }
   }
@@ -221,7 +226,7 @@ test "whatever came before, a dialed page comes within a loop and a turn, and en
   all_steps = steps + [dial(if page.number == 100 { 101 } else { 100 }), dial(page.number, pause)]
   dialed_at = all_steps.sum(step => step.after)
   seen = watched(air, all_steps)
-  last = seen.last_where(one => one.event is not :updated(_) | :turned(_))
+  last = seen.last_where(one => one.event is not :updated(_) | :turned(_) | :revealed_itself(_))
     else panic("the dial had no answer")
   expect last.screen?.page == page.number
   expect last.event == :arrived(page.number, last.time - dialed_at)
