@@ -201,6 +201,42 @@ test "only an awaited page takes the place of one that's held" (
   }
 }
 
+// This looks only at the screens, whatever their captions say.
+test "an answer only appears by itself after its full time on the screen, and never in a hold" (
+  station: Station,
+  steps: List<Step>,
+) {
+  air = station.on_air()
+  var before: Stamp? = none, since = 0, was_revealed = false, latest = 0
+  watch(air, presses_for(steps), (time, event, set) => {
+    expect time >= replace(edit latest, time)
+    stamp = set.screen()?.stamp else return
+    if stamp != before {
+      before = stamp
+      since = time
+      was_revealed = false
+    }
+
+    if set.is_revealed and not was_revealed and event != :toggled_reveal {
+      page = air.magazine.pages.first_where(one => one.number == stamp.page)
+        else panic("the page is in the magazine")
+      expect page.editions[stamp.edition].reveal_delay is some(delay) and time - since >= delay
+      expect not set.is_holding
+    }
+
+    was_revealed = set.is_revealed
+  })
+}
+
+test "a page that reveals itself changes nothing else that a viewer gets" (
+  station: Station,
+  steps: List<Step>,
+) {
+  drafts = station.drafts.map(one => samples.Draft { ..one, reveal_delay: none })
+  expect watched(station.on_air(), steps).filter(seen => seen.event is not :revealed_itself(_))
+    == watched(Station { ..station, drafts }.on_air(), steps)
+}
+
 test "a viewer never gets an earlier edition of a page than they've seen" (
   station: Station,
   steps: List<Step>,

@@ -2,6 +2,7 @@
 # Compares what the built program prints with a plain model, which goes through every turn. It tries
 # many small stations, and then 800 rotating pages for 100 viewers at the end of the week.
 # Times are in hundredths of a second.
+import math
 import os
 import random
 import subprocess
@@ -10,10 +11,11 @@ from collections import namedtuple
 WEEK = 60_480_000
 COLORS = ["red", "green", "yellow", "blue"]
 LINKS = [*COLORS, "up", "down"]
+REVEALS = [None, None, None, None, 100, 101, 104, 200, 251, 400, 1000, 6000]
 random.seed(1)
 
 Page = namedtuple("Page", "popularity every editions")
-Edition = namedtuple("Edition", "time subpages links")
+Edition = namedtuple("Edition", "time subpages links reveal")
 Stamp = namedtuple("Stamp", "page edition subpage subpages")  # These count from 1.
 
 
@@ -30,7 +32,10 @@ def write_script(pages, viewers):
             lines.append(f"page {number} {first if count == 1 else later}")
             for subpage in range(1, edition.subpages + 1):
                 lines += ["next"] * (subpage > 1) + [f"|{number} {count} {subpage}"] * 2
+                lines.append("|{conceal}answer")
             lines.append("links " + " ".join(map(str, edition.links)))
+            if edition.reveal:
+                lines.append(f"reveal {seconds(edition.reveal)}")
     for presses in viewers:
         lines += ["viewer V", *(f"{seconds(time)} {key}" for time, key in presses)]
     return "\n".join(lines)
@@ -66,6 +71,7 @@ class Viewer:
         self.shown = self.incoming = self.dialed = self.wait = self.last_link = None
         self.holding = self.revealed = False
         self.seen, self.lines = set(), []
+        self.now, self.due = 0, None
 
     def screen(self):
         return None if self.shown is None else self.slots[self.shown]
@@ -90,15 +96,31 @@ class Viewer:
         self.lines.append(f"{seconds(time)}s  {caption}")
         if has_screen:
             self.lines += [f"{stamp.page} {stamp.edition} {stamp.subpage}"] * 2
+            self.lines += ["answer"] * self.revealed
 
-    def press_until(self, time):
-        while self.presses and self.presses[0][0] <= time:
-            self.press(*self.presses.pop(0))
-            self.seen = {self.screen()}
+    def start_count(self, time):
+        page, edition, _, _ = self.screen()
+        delay = self.pages[page].editions[edition - 1].reveal
+        self.due = delay and time + delay
+
+    def run_until(self, time):
+        """Plays the presses and any reveal, up to and including this instant."""
+        while True:
+            press = self.presses[0][0] if self.presses else math.inf
+            reveal = max(self.due, self.now) if self.due and not self.holding else math.inf
+            if min(press, reveal) > time:
+                return
+            self.now = min(press, reveal)
+            if press <= reveal:
+                self.press(*self.presses.pop(0))
+                self.seen = {self.screen()}
+            else:
+                self.due, self.revealed = None, True
+                self.tell(reveal, f"{self.screen().page} revealed itself", True)
 
     def press(self, time, key):
         if key == "reveal":
-            self.revealed = not self.revealed
+            self.revealed, self.due = not self.revealed, None
             if self.screen():
                 self.tell(time, "revealed" if self.revealed else "concealed", True)
         elif key == "hold" and self.screen():
@@ -125,6 +147,7 @@ class Viewer:
             self.wait = None
         if self.slot_with(page) is not None:
             self.shown, self.revealed = self.slot_with(page), False
+            self.start_count(time)
             self.tell(time, f"{page} was ready, with no wait", True, True)
         elif page in self.pages:
             self.wait = page, time
@@ -169,6 +192,7 @@ class Viewer:
             return
         self.shown, self.revealed, self.holding = slot, False, False
         self.seen.add(stamp)
+        self.start_count(time)
         if stamp.page != (before and before.page):
             waited = seconds(time - self.wait[1])
             self.tell(time, f"{stamp.page} arrived after {waited}s", True, True)
@@ -185,7 +209,8 @@ class Viewer:
         stamp = self.screen()
         if not stamp or self.holding:
             return True
-        return stamp.edition == len(self.pages[stamp.page].editions) and self.has_stopped()
+        is_latest = stamp.edition == len(self.pages[stamp.page].editions)
+        return is_latest and self.has_stopped() and not self.due
 
 
 def check(pages, viewers, rows, repeats):
@@ -200,9 +225,9 @@ def check(pages, viewers, rows, repeats):
     first_press = min(presses[0][0] for presses in viewers)
     for start, end, stamp in broadcast(pages, order, rows, first_press):
         for model in watching:
-            model.press_until(start)
+            model.run_until(start)
             model.hear_header(stamp)
-            model.press_until(end)
+            model.run_until(end)
             if model.incoming:
                 model.hear_last_row(end)
         watching = [model for model in watching if not model.is_done()]
@@ -219,7 +244,10 @@ def check(pages, viewers, rows, repeats):
 
 
 def random_page(numbers, times, subpages, every):
-    editions = [Edition(at, random.choice(subpages), random.choices(numbers, k=4)) for at in times]
+    editions = []
+    for at in times:
+        links, reveal = random.choices(numbers, k=4), random.choice(REVEALS)
+        editions.append(Edition(at, random.choice(subpages), links, reveal))
     return Page(random.randrange(4), random.choice(every), editions)
 
 
