@@ -194,6 +194,14 @@ pub fn Receiver.press(edit self, key: Key, time: Time) -> Response {
       old @is_holding and result is not :dialed(_)
     }
 
+  // Only the reveal key reveals, and a dialed page that's shown at once is concealed.
+  claim @is_revealed
+    == if key is :reveal_key {
+      not old @is_revealed
+    } else {
+      old @is_revealed and not (result is :dialed(page) and @screen()?.stamp.page == page)
+    }
+
   // Only a hold drops what's being assembled, and only if that's the page on the screen.
   claim if @is_holding and (old @incoming())?.stamp.page == @screen()?.stamp.page {
     @incoming() is none
@@ -257,6 +265,9 @@ pub fn Receiver.hear(edit self, heard: Packet) -> Bool {
   claim if result and old @is_holding { heard.stamp.page == old @awaited() }
   claim @is_holding == (old @is_holding and not result)
 
+  // Whatever comes onto the screen is concealed, and nothing that's heard reveals it.
+  claim @is_revealed == (old @is_revealed and not result)
+
   // The dialed page is always caught, and is shown with its last row.
   claim if heard.row == header_row and heard.stamp.page == old @awaited() {
     @incoming() is some(sheet) and sheet.stamp == heard.stamp and sheet.filled == 1
@@ -310,7 +321,15 @@ pub fn Receiver.hear(edit self, heard: Packet) -> Bool {
 }
 
 // Unlike the key, this never conceals, and it leaves a half-typed number alone.
-pub fn Receiver.reveal_itself(edit self) { @is_revealed = true }
+pub fn Receiver.reveal_itself(edit self) {
+  claim @is_revealed and @differs_only_in_reveal(old self)
+
+  @is_revealed = true
+}
+
+pub spec fn Receiver.differs_only_in_reveal(self, other: Receiver) -> Bool {
+  identical(self, Receiver { ..other, is_revealed: @is_revealed })
+}
 
 pub fn Receiver.is_catching(self) -> Bool { @catching is not none }
 

@@ -30,6 +30,7 @@ type Session {
   wait: Wait? = none,
   tick: Tick = 0,
   reveal_at: Time? = none,  // When the page on the screen is due to reveal itself.
+  shown_at: ProofOnly<Time> = proof_only(0),  // When it came onto the screen, or was dialed again.
 
   // The subpages of the screen's edition that have been on it since the last press. This is none
   // while there are presses to come.
@@ -55,6 +56,39 @@ spec fn Session.is_on_time(self, air: Transmitter) -> Bool {
           and sheet.filled == @tick - start
       }
     }
+}
+
+// The time to reveal itself that came with the page on the screen.
+spec fn Session.reveal_delay(self) -> Int? {
+  sheet = try @set.screen()
+  Int(try packet.read_reveal_delay(sheet.packets[packet.links_row].bytes))
+}
+
+// True if any countdown gives what's on the screen its full time there.
+spec fn Session.counts_in_full(self) -> Bool {
+  if @reveal_at is some(due) { @reveal_delay() is some(delay) and due >= @shown_at + delay }
+}
+
+// True if the screen is concealed, and its count, if it has one, runs from this time.
+spec fn Session.counts_from(self, time: Int) -> Bool {
+  not @set.is_revealed
+    and @shown_at == time
+    and if @reveal_delay() is some(delay) {
+      @reveal_at is some(due) and due == time + delay
+    } else {
+      @reveal_at is none
+    }
+}
+
+spec fn Session.shows_the_same_as(self, earlier: Session) -> Bool {
+  identical(@set.screen(), earlier.set.screen())
+    and @set.is_revealed == earlier.set.is_revealed
+    and @shown_at == earlier.shown_at
+}
+
+// True if a reveal was due before this time, and no hold is keeping it back.
+spec fn Session.owes_reveal(self, time: Int) -> Bool {
+  @reveal_at is some(due) and due < time and not @set.is_holding
 }
 
 // True if this press is the first of a viewer's digits for more than 3 seconds.
@@ -101,10 +135,15 @@ pub fn watch<E>(air: Transmitter, presses: [Press], notice: fn(Time, Event, Rece
   claim before Session.press(_, _, press, _) { press == presses[Session.press.calls.size] }
   claim if succeeds { Session.press.calls.size == presses.size }
 
+  // No reveal gets ahead of a press that comes before it, or at the same instant.
+  claim before Session.reveal_before(_, _, time, _) {
+    if presses.get(Session.press.calls.size) is some(next) { time <= next.time }
+  }
+
   var session = Session {}
   for i, press in presses {
-    // Each step of a session needs these two, and keeps them.
-    invariant session.is_tuned_to(air) and session.is_on_time(air)
+    // Each step of a session needs these three, and keeps them.
+    invariant session.is_tuned_to(air) and session.is_on_time(air) and session.counts_in_full()
     invariant session.tick == 0 or (i > 0 and air.sent_at(session.tick - 1) < presses[i - 1].time)
     invariant if session.wait is some(wait) { wait.since < 100 * max_seconds }
 
@@ -131,8 +170,9 @@ pub fn watch<E>(air: Transmitter, presses: [Press], notice: fn(Time, Event, Rece
     transmitter.every_page_goes_by(air, wait.page, wait.since, session.tick)
   }
 
-  // Nobody is left waiting.
+  // Nobody is left waiting, for a page or for its answer.
   holds(proof_only(session.wait is none))
+  holds(proof_only(not session.owes_reveal(Size.largest())))
 }
 
 fn holds(fact: ProofOnly<Bool>) {
@@ -145,13 +185,15 @@ fn Session.listen<E>(
   until: Tick,
   notice: fn(Time, Event, Receiver) fails E,
 ) {
-  proved require @is_tuned_to(air) and @is_on_time(air) and @tick <= until
+  proved require @is_tuned_to(air) and @is_on_time(air) and @counts_in_full() and @tick <= until
   claim if succeeds { @is_tuned_to(air) and @is_on_time(air) and @tick == until }
+  claim if succeeds { @counts_in_full() }
+  claim before Session.reveal_before(_, _, time, _) { time <= air.sent_at(until - 1) + 1 }
   claim @wait is none or @wait == old @wait
   claim @set.digits == (old @set).digits and @set.last_digit_at == (old @set).last_digit_at
 
   while @tick < until {
-    invariant @is_tuned_to(air) and @is_on_time(air) and @tick <= until
+    invariant @is_tuned_to(air) and @is_on_time(air) and @counts_in_full() and @tick <= until
     invariant @wait is none or @wait == old @wait
 
     if not @set.is_catching() { @tick = @next_wanted(air, until) }
@@ -207,6 +249,7 @@ fn Session.count_screen(edit self) {
 
 fn Session.start_countdown(edit self, now: Time) {
   @reveal_at = @set.screen()?.reveal_delay().map(delay => now + delay)
+  @shown_at = proof_only(now)
 }
 
 // Reveals the screen if that was due before this time, unless it's held. This is called ahead of
@@ -217,6 +260,26 @@ fn Session.reveal_before<E>(
   time: Time,
   notice: fn(Time, Event, Receiver) fails E,
 ) {
+  proved require @is_tuned_to(air) and @is_on_time(air) and @counts_in_full()
+  claim @is_tuned_to(air) and @is_on_time(air) and @counts_in_full()
+
+  // No reveal gets ahead of a row that's sent before it.
+  proved require time <= air.sent_at(@tick) + 1 or @tick == Size.largest()
+
+  // A reveal that's owed is told once, with the time that it was due.
+  claim Session.tell.calls.size == Int((old self).owes_reveal(time))
+  claim before Session.tell(_, _, told, event, _) {
+    told == old @reveal_at and event is :revealed_itself(_)
+  }
+
+  // Nothing else changes, so it can't affect what the receiver catches or shows.
+  claim if (old self).owes_reveal(time) {
+    @set.differs_only_in_reveal(old @set)
+      and identical(self, Session { ..old self, set: @set, reveal_at: none })
+  } else {
+    identical(self, old self)
+  }
+
   due = @reveal_at else return
   if due >= time or @set.is_holding { return }
   page = @set.screen()?.stamp.page else panic("a countdown is for the page on the screen")
@@ -259,6 +322,16 @@ fn Session.hear_next<E>(
         and now.subpage != before.subpage
       else => false
     }
+  }
+
+  // A reveal that's due has come first. A change of screen starts the count afresh, and nothing
+  // else that's heard touches it.
+  proved require @counts_in_full() and not @owes_reveal(air.sent_at(@tick) + 1)
+  claim @counts_in_full()
+  claim if @set.screen()?.stamp != (old @set).screen()?.stamp {
+    @counts_from(air.sent_at(old @tick))
+  } else {
+    @reveal_at == old @reveal_at and @shows_the_same_as(old self)
   }
 
   // Only the page that the viewer is waiting for can change a screen that's held.
@@ -333,6 +406,26 @@ fn Session.press<E>(
     any Session.tell(_, _, _, event, _) returned _ { event is :gave_up(_, _) }
   }
 
+  // A reveal that was due has come first. A page that's ready starts the count afresh, and the
+  // reveal key cancels it. Other keys leave it alone, unless its time was up during a hold.
+  proved require @counts_in_full() and not @owes_reveal(press.time)
+  claim if succeeds { @counts_in_full() }
+  claim if succeeds {
+    if (old @set).asked_for(press.key, press.time) is some(page) and @is_showing(page) {
+      @counts_from(press.time)
+    } else if press.key is :reveal_key {
+      @reveal_at is none
+    } else {
+      @shows_the_same_as(old self)
+        and @reveal_at
+          == if (old @set).is_holding and old @reveal_at is some(due) and due < press.time {
+            press.time
+          } else {
+            old @reveal_at
+          }
+    }
+  }
+
   now = press.time
 
   // A reveal that a hold has kept back is due as soon as a key ends the hold.
@@ -399,11 +492,24 @@ spec fn Session.is_true(self, air: Transmitter, time: Time, event: Event) -> Boo
     :missing(page) => @set.dialed == page and not air.magazine.pages.any(one => one.number == page)
     :updated(stamp) | :turned(stamp) => showing == stamp
     :toggled_reveal => showing is not none
-    :revealed_itself(page) => showing?.page == page and @set.is_revealed and not @set.is_holding
+    :revealed_itself(page) => showing?.page == page
+      and @set.is_revealed
+      and not @set.is_holding
+      and @has_had_its_time(air, time)
     :held(page) => showing?.page == page and @set.is_holding
     :released(page) => showing?.page == page and not @set.is_holding
     :nothing_to_hold => showing is none
     :no_link(link) => @set.asked_for(:link(link), time) is none
+  }
+}
+
+// True if the magazine has the screen's edition reveal itself, and this subpage of it has been on
+// the screen for all of that time.
+spec fn Session.has_had_its_time(self, air: Transmitter, time: Time) -> Bool {
+  @set.screen()?.stamp is some(stamp) and any page in air.magazine.pages {
+    page.number == stamp.page
+      and page.editions.get(stamp.edition)?.reveal_delay is some(delay)
+      and time - @shown_at >= delay
   }
 }
 
