@@ -43,6 +43,7 @@ It exits with 1 for a mistake in the script, 2 for a bad option or a file that c
 | `page N at SECONDS` | Starts a later edition of that page. It has its own rows and subpages, and keeps the links unless it gives new ones. |
 | `next` | Ends one subpage and starts another, with its own 23 rows. An edition may have 99, and they share its links. |
 | `links R G Y B` | Where the red, green, yellow and blue keys lead. Write `-` to skip one. |
+| `reveal SECONDS` | Has each subpage of this edition reveal itself after that long on a screen, from 1 to 600. A later edition doesn't inherit it. |
 | `\|TEXT` | The next row. A page has 23 rows of 40 cells, in ASCII and 2 by 3 blocks. |
 | `picture TAGS`, then `:PIXELS` lines | Every three lines of `#` and `.` make a row of blocks, which begins with those tags. A picture skips any row that double height covers. |
 | `viewer NAME`, then `SECONDS KEYS` lines | Presses, in order of time. The keys are digits, `red`, `green`, `yellow`, `blue`, `up`, `down`, `reveal` and `hold`. |
@@ -58,7 +59,7 @@ Each tag is a teletext control byte. It takes up one cell, and lasts to the end 
 | `{background}` `{no-background}` | Make the current color the background, or go back to black |
 | `{double}` `{normal}` | Double height, which covers the next row. Blocks are stretched, and letters are bold |
 | `{flash}` `{steady}` | Flashing |
-| `{conceal}` | Hidden up to the next color, until the viewer presses `reveal` |
+| `{conceal}` | Hidden up to the next color, until the viewer presses `reveal` or the page reveals itself |
 | `{separated}` `{joined}` | Gaps between a block's pixels |
 | `{hold}` `{release}` | Fill the cells that tags take up with the latest block |
 | `{7b}` | Any byte below 80, in hex. This one is `{` |
@@ -97,8 +98,30 @@ Each of a page's turns carries one subpage, and the first turn that starts once 
 
 In a script that has any `next`, no press or edition can be later than 604800 seconds, which is a week.
 
+## Quiz pages
+Nobody presses `reveal` on a set in a shop window, so a page can give its own answer.
+
+    page 300
+    reveal 5
+    |What has keys but no locks?
+    |{conceal}A piano.
+
+    viewer Ann
+    0 300
+
+With `--show waits`, Ann's report is:
+
+    0.24s  300 arrived after 0.24s
+    5.24s  300 revealed itself
+
+The count starts afresh whenever a page, a subpage or an edition comes onto the screen, or the page is dialed again. The `reveal` key cancels it, or conceals an answer that has already appeared. Other keys leave it running.
+
+Two things can keep an answer from appearing:
+- A page doesn't put off turning for it, so give a rotating page an `every` that's longer than its `reveal`.
+- A held page doesn't change by itself. If the time is up during a hold, the answer waits until a key ends the hold.
+
 ## How it works
-There are 25 frames a second, and a page's turn takes 25 rows: a header, 23 rows of text and its links. Every page has one turn in the loop, the spare turns are shared in proportion to popularity, and stride scheduling spreads them out.
+There are 25 frames a second, and a page's turn takes 25 rows: a header, 23 rows of text, and one for its links and its time to reveal itself. Every page has one turn in the loop, the spare turns are shared in proportion to popularity, and stride scheduling spreads them out.
 
 The old page stays on the screen until the dialed one is whole. With its other room, a receiver guesses the next key: the last link key that was used, and then red, green, yellow, blue, up and down.
 
@@ -121,10 +144,15 @@ The proofs start from the magazine and the presses once they've been read. They 
 - **Subpages and editions are never mixed.** A turn sends the latest edition that had been published when it started. Every screen that a viewer gets has all the text of one subpage and the links of its edition in the magazine, with each row in its place. Up and down lead to the pages on either side. What's in the header is only tested.
 - **A receiver shows only what it heard.** Whatever it hears, in any order, its screen has every row of one subpage of one edition, byte for byte as they came.
 - **Catching ahead never discards the page being read.** That page stays exactly as it is, unless the page that the viewer dialed, or another subpage or a later edition of the same page, takes its place.
-- **A held page stays.** Nothing that's broadcast changes the screen during a hold, except the page that the viewer is waiting for. Only that page's arrival, a dial or the hold key ends the hold.
+- **A held page stays.** Nothing that's broadcast changes the screen during a hold, except the page that the viewer is waiting for. Nor does a held page reveal itself. Only the awaited page's arrival, a dial or the hold key ends the hold.
 - **Pages stay while there's room.** A receiver never lets a whole page go while one of its four slots is empty.
 - **A key dials the page that it asks for, and nothing else dials.** That's the number that three digits spell, with no gap over 3 seconds, or the key's link in the edition on the screen.
 - **A pause undoes any slip.** If a viewer leaves the digits alone for more than 3 seconds, and then types a page's number with no gap over 3 seconds, that page is dialed, whatever they typed before.
+
+**Answers**
+- **An answer never appears early.** Whatever comes onto the screen is concealed. Without the `reveal` key, it's only revealed if its edition has a `reveal` time, and once that subpage of that edition has been on the screen for all of it.
+- **An answer appears when its time is up,** to the hundredth, after that instant's presses and before its rows, even if the last press has gone by. Only a change of screen, dialing the page again or the `reveal` key drops the count, and only a hold puts the answer off, until the key that ends it.
+- **Revealing changes nothing else in the receiver.** That a viewer gets the same pages at the same times as they would without the `reveal` line is only tested.
 
 **The wait**
 - **A dialed page comes.** A page of the magazine is shown at once, or by the end of the first turn of it that starts after the press, unless the viewer dials another first. That's within a loop and a turn, rounded up to whole frames, and within the page's own longest wait, which `--show schedule` prints.
@@ -133,14 +161,14 @@ The proofs start from the magazine and the presses once they've been read. They 
 A receiver can't store a fifth page, since its memory is an array of four. The proofs don't say that the program finishes, or that it never panics.
 
 ## What's only tested
-- Which pages are caught ahead and which give up their room, what the reveal key does, and that forgetting a half-typed number prints nothing.
+- Which pages are caught ahead and which give up their room, what the reveal key prints, and that forgetting a half-typed number prints nothing.
 - That a viewer sees each subpage of a page that they've never held, in order, and when a page stops turning after their last press.
 - That a page in the receiver is kept up to date, also once a hold has ended, and that a receiver hears each row at most once. Skipping ahead in time is proved never to miss the dialed page, and for the rest it's compared with a frame-by-frame run.
 - That a viewer who comes back to a page doesn't get an earlier edition than before, and that a page's printed longest wait is at most 0.05s over the real one.
 - Reading the script and the options, writing the header, decoding the control bytes, and drawing.
 - Printing the events, the summary and the schedule, and the exit codes.
 
-A script plays 800 pages to 100 viewers on the built program. From what's printed, it checks each screen's rows and edition, where each key led, and when each page arrived. Another compares the captions and the subpage on each screen with a plain model of the broadcast and the receiver, for 200 small stations and for 800 rotating pages at the end of the week.
+A script plays 800 pages to 100 viewers on the built program. From what's printed, it checks each screen's rows and edition, where each key led, and when each page arrived. Another compares the captions, and the subpage and the answer on each screen, with a plain model of the broadcast and the receiver, for 200 small stations and for 800 rotating pages at the end of the week.
 
 ## What's checked as it runs
 - That the script's reader hands over pages, editions and presses in order, presses within the time limit, and from 1 to 99 subpages in each edition.
