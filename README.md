@@ -128,17 +128,19 @@ The old page stays on the screen until the dialed one is whole. With its other r
 Time is simulated, and skips over the rows that a receiver would ignore. With 800 pages, a million page requests take about 4 seconds, or 7 with 1.4 GB of screens. A hundred viewers who each watch a few minutes of 800 rotating pages, at the end of the week, take about a second. A receiver catches every subpage of the pages that it has, so one that has four fast pages for a whole week between two presses takes a second or two by itself.
 
 ## What's proved
-The proofs start from the magazine and the presses once they've been read. They end at the events and the receiver's screen, before those are drawn and printed.
+The proofs start from the magazine and the presses once they've been read. They end at what the receiver has on its screen, before that's drawn and printed.
+
+The rules for holding, dialing and answers are proved of each step: a key is pressed, a row is heard, or a reveal falls due. It's only tested that nothing else happens between those steps, such as an answer showing early, a count being lost or a hold ending. It's also only tested that everything that happens gets into the report.
 
 **The loop**
 - **Every page is in the loop,** whatever its popularity, and each turn sends all the rows of its page.
-- **Repeats follow popularity.** A page is never sent less often than a less popular one. Unless no page is popular, the spare turns are all used, and each page is within one turn of its exact share.
-- **Repeats are spread out.** A page with n turns in a loop of N comes around at least every N / n + k turns, also from one loop into the next. Here k is how many different numbers of turns the pages have. In a long loop k can be in the hundreds, and a popular page can then have a gap that's ten times its usual one.
+- **Repeats follow popularity.** A page is never sent less often than a less popular one. Each page is within one turn of its exact share of the spare turns, and they're all used, unless every page has popularity 0.
+- **Repeats are spread out.** A page with n turns in a loop of N comes around at least every N / n + k turns, also from one loop into the next. To find k, group the pages by how many turns they have, and count the groups. In a long loop k can be in the hundreds, and a popular page can then have a gap that's ten times its usual one.
 - **Only the set number of rows goes between two frames.** Every twenty-fifth of a second has exactly that many.
 
 **Subpages**
-- **Each turn carries the right subpage,** by the rule under "Rotating pages", applied to every turn from the start.
-- **Subpages go out in order, each for at least its time, and none is skipped,** however unpopular or often updated the page, unless an edition changes their number. That a viewer sees each of them is only tested.
+- **Each turn carries the right subpage,** by the rule under "Rotating pages".
+- **Subpages go out in order, each for at least its time, and none is skipped,** however unpopular or often updated the page, unless an edition changes how many there are. That's their time on the air, so a viewer who tunes in part way gets less. That a viewer sees each of them is only tested.
 
 **The screen**
 - **Subpages and editions are never mixed.** A turn sends the latest edition that had been published when it started. Every screen that a viewer gets has all the text of one subpage and the links of its edition in the magazine, with each row in its place. Up and down lead to the pages on either side. What's in the header is only tested.
@@ -150,13 +152,13 @@ The proofs start from the magazine and the presses once they've been read. They 
 - **A pause undoes any slip.** If a viewer leaves the digits alone for more than 3 seconds, and then types a page's number with no gap over 3 seconds, that page is dialed, whatever they typed before.
 
 **Answers**
-- **An answer never appears early.** Whatever comes onto the screen is concealed. Without the `reveal` key, it's only revealed if its edition has a `reveal` time, and once that subpage of that edition has been on the screen for all of it.
-- **An answer appears when its time is up,** to the hundredth, after that instant's presses and before its rows, even if the last press has gone by. Only a change of screen, dialing the page again or the `reveal` key drops the count, and only a hold puts the answer off, until the key that ends it.
+- **An answer never appears early.** Every page, subpage and edition comes onto the screen concealed. It only reveals itself if its edition has a `reveal` time, and it has been on the screen for that long. Which text `{conceal}` hides is only tested.
+- **An answer appears when its time is up,** to the hundredth, after that instant's presses and before its rows. A change of screen or dialing the page again restarts the count, and the `reveal` key cancels it. A hold puts the answer off until a key ends the hold. That the count carries on after a viewer's last press is only tested.
 - **Revealing changes nothing else in the receiver.** That a viewer gets the same pages at the same times as they would without the `reveal` line is only tested.
 
 **The wait**
 - **A dialed page comes.** A page of the magazine is shown at once, or by the end of the first turn of it that starts after the press, unless the viewer dials another first. That's within a loop and a turn, rounded up to whole frames, and within the page's own longest wait, which `--show schedule` prints.
-- **The wait is the one that the viewer had.** It runs from the press that first dialed the page to the frame with its last row, or to the press that gave it up. Every wait ends in one of those two events, and a page is only called missing if it isn't in the magazine.
+- **The wait is the one that the viewer had.** It runs from the press that first dialed the page to the frame with its last row, or to the press that gave it up by dialing another. No wait is left open, and a page is only called missing if it isn't in the magazine.
 
 A receiver can't store a fifth page, since its memory is an array of four. The proofs don't say that the program finishes, or that it never panics.
 
