@@ -41,3 +41,37 @@ I made four slips in a scratch copy of src/viewing.stet, one at a time. Each lef
 - `watch` drops the count toward a reveal after the last press.
 - `watch` ends a hold after the last press.
 - `Session.tell` doesn't pass on the event for a wait that was given up.
+
+## 2027-01-07, at 9358200
+**No bug found.** This second review looked where the one above didn't. It leaves two more things for the owner to decide, and the three above are still open.
+
+### What I tried
+- Catching ahead. I played 4,000 random stations with five viewers each against a separate model of the four slots, which hears every row and skips no time. All 466,000 captions and the summaries matched, so the same pages were ready, dropped and caught again. In 2,000 more stations with no holds, no page turned out of order.
+- The color output. For 500 pages of random bytes, concealed and revealed, I read the escape codes back into cells, and checked each one's glyph, colors, flashing and height.
+- `--show schedule` for 1,500 magazines. Each page had its exact share of turns, and its printed wait was never under its real longest wait, or more than 0.05s over.
+- The tickets' promise that older stations don't change. 400 stations each gave the same bytes as the builds from before subpages (c4fb6c7) and before `reveal` (b380045). A million page requests took 3.9 to 4.2 seconds in all three builds.
+- Input from a terminal and a named pipe, non-blocking pipes that stall for 35 seconds, and stopping and continuing the program. Also UTF-16, lone CRs, tabs, a byte order mark in the middle, comments after a command, bad tags, emoji in names, and odd arguments.
+- Speed with lopsided popularity and up to 100,000 spare turns at the end of the week, a hold that lasts a week, and times near a trillion seconds. Each took under a second. The slowest script took 7 seconds: 100 sets left on for a day, beside a page with a new edition every second.
+
+### For the owner to decide
+1. **How much longer than `reveal` should `every` be?** README.md only says longer, but a subpage can be on the screen for a frame less than its `every`. With `--rows 16`, subpage 5 here is shown from 20.56s to 25.60s, and its answer never appears, though the viewer was there from the start. This follows the tickets' rules. In my trials, a margin of 0.04s was always enough, so the advice could say that.
+
+       page 100 every 5.08
+       reveal 5.05
+       next
+       next
+       next
+       next
+       next
+       viewer A
+       0 100
+
+2. **Should a line of pixels that has lost its colon be reported?** If it starts with `#`, it's read as a comment, so the picture's later lines move up and there's no warning. This draws 🬎 where 🬴 was meant, and exits with 0. A line that starts with `.` is reported.
+
+       page 100
+       picture {red-blocks}
+       :##
+       #.
+       :##
+       viewer A
+       0 100
