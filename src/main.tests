@@ -778,6 +778,20 @@ test "a mistake in a `reveal` line is reported with its line" with scenarios {
   })
 }
 
+test "a line of pixels that has lost its colon is reported with its line" with scenarios {
+  (input, line) = each(
+    ("page 100\npicture \{red-blocks}\n:##\n#.\n:##\nviewer A\n0 100\n", 4),
+    ("page 100\n|Our logo\npicture \{red-blocks}\n###.###\n#.....#\n###.###\nviewer A\n0 100\n", 4),
+    ("page 100\r\npicture \{red-blocks}\r\n:###\r\n:\r\n  # #  \r\nviewer A\r\n0 100\r\n", 5),
+    ("page 100\npicture \{red-blocks}\n:##\n.#\n:##\nviewer A\n0 100\n", 4),
+  )
+  message = "a line of pixels starts with a colon. If this is a comment, put a word in it"
+  with_tool(() => {
+    expect run_command("--plain", input: input)
+      == CommandResult { exit_code: 1, stderr: "carousel: line {line}: {message}\n" }
+  })
+}
+
 test "the help is printed whole, on standard output" with scenarios {
   with_tool(() => {
     result = run_command(each("--help", "-h", "in --plain --help"))
