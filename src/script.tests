@@ -189,6 +189,57 @@ test "every line of every picture is on the screen, in order" (parts: List<Part>
   expect strokes_on_screen(parse(text).magazine.pages[0].editions[0]) == drawn
 }
 
+table SamplePixel | text: Str {
+  on              | "#"
+  off             | "."
+  space           | " "
+}
+
+// What an editor may leave at either end of a line.
+table Padding | text: Str {
+  nothing     | ""
+  spaces      | "  "
+  tab         | "\t"
+  line_end    | "\r"
+}
+
+data PixelLine { before: Padding, pixels: List<SamplePixel>, after: Padding }
+
+fn PixelLine.text(self, prefix: Str) -> Text {
+  pixels = @pixels.first_items(78).map(pixel => pixel.text).join("")
+  "{@before.text}{prefix}{pixels}{@after.text}"
+}
+
+test "whichever line of a picture loses its colon is reported, unless that leaves it blank" (
+  pictures: List<List<PixelLine>>,
+) {
+  var lines: List<Text> = ["page 100"], slips = List<(Int, Text)>()
+  for picture in pictures.first_items(3) {
+    lines.push(`picture {red-blocks}`)
+    for line in picture.first_items(7) {
+      if line.pixels.first_items(78).any(pixel => pixel != :space) {
+        slips.push((lines.size, line.text("")))
+      }
+
+      lines.push(line.text(":"))
+    }
+  }
+
+  expect parse(lines.join("\n")) succeeds
+  for (at, slip) in slips {
+    var damaged = copy lines
+    damaged[at] = slip
+    expect mistake_in(damaged.join("\n")) is some(mistake)
+      and mistake.line == at + 1
+      and mistake.message.contains("colon")
+  }
+}
+
+fn mistake_in(text: Str) -> Mistake? {
+  _ = parse(text) catch mistake { return mistake }
+  none
+}
+
 test "two lines of presses can have the same time" {
   script = parse("page 100\nviewer a\n1 up\n1 down")
   expect script.viewers[0].presses
