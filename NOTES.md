@@ -17,6 +17,7 @@ Should a held page reveal itself? The ticket for `reveal SECONDS` says that keys
 11. While I hold a page, only my own keys, or a page that I dialed, change my screen.
 12. An answer never appears by itself until that subpage of that edition has been on my screen for its full time.
 13. A page that reveals itself never changes which pages, subpages and editions I get, or when I get them.
+14. If I leave the colon off one line of pixels, directly under its `picture` line or another line of pixels, I'm told which line, unless that leaves it blank.
 
 ## Other rules that a user would notice
 - Popularity shares out a fixed number of spare turns, so a very popular page can't stretch the loop.

@@ -48,6 +48,8 @@ It exits with 1 for a mistake in the script, 2 for a bad option or a file that c
 | `picture TAGS`, then `:PIXELS` lines | Every three lines of `#` and `.` make a row of blocks, which begins with those tags. A picture skips any row that double height covers. |
 | `viewer NAME`, then `SECONDS KEYS` lines | Presses, in order of time. The keys are digits, `red`, `green`, `yellow`, `blue`, `up`, `down`, `reveal` and `hold`. |
 
+A line that has nothing but `#`, `.` and spaces, and isn't blank, is reported as pixels that have lost their colon if it comes directly after a `picture` line or a line of pixels. Blanks at its ends are ignored, as on any line. Every other comment stays a comment, such as `# the roof` inside a picture, or `#####` after a blank line. So a lost colon still goes unnoticed if that leaves the line blank, or if the line starts with `#` and comes after a blank line, a comment, `links` or `reveal`.
+
 A half-typed number is forgotten when the next digit comes more than 3 seconds after the one before, and that digit starts a new number. Each gap counts by itself, so three digits may take 6 seconds. Digits that come sooner join up, even after a slip: `0 950` and then `1 100` dials 501.
 
 Each tag is a teletext control byte. It takes up one cell, and lasts to the end of its row.

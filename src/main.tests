@@ -792,6 +792,33 @@ test "a line of pixels that has lost its colon is reported with its line" with s
   })
 }
 
+test "other comments in and around a picture stay comments" with scenarios {
+  input = """
+    #####
+    page 100
+    picture \{red-blocks}
+    :##
+    # the roof
+    #
+    :#.
+    :##
+
+    #####
+    |Home
+    #.#.#
+    viewer A
+    0 100
+    """
+  expected = "== A ==\n0.24s  100 arrived after 0.24s\n"
+    + plain_screen("P100 CAROUSEL                   00:00:00", " 🬴", "Home")
+    + "\nviewer  pages  ready  gave up  waited  longest\n"
+    + "A           1      0        0   0.24s    0.24s\n"
+  with_tool(() => {
+    expect run_command("--repeats 0 --rows 4 --plain", input: input)
+      == CommandResult { stdout: expected }
+  })
+}
+
 test "the help is printed whole, on standard output" with scenarios {
   with_tool(() => {
     result = run_command(each("--help", "-h", "in --plain --help"))

@@ -70,13 +70,15 @@ pub fn picture_margin(text: Str) -> List<u8> {
   margin
 }
 
+pub fn is_pixel(byte: u8) -> Bool { byte is '#' | '.' | ' ' }
+
 // Draws one of a row's three lines of pixels, two to a cell, starting after the margin.
 pub fn draw_pixels(edit row: Row, margin: Size, line: Int, pixels: Str) {
   require 0 <= line < 3
 
   for x, pixel in pixels.trim_end().bytes {
     column = margin + x / 2
-    if pixel is not '#' | '.' | ' ' { fail Problem.bad_pixel }
+    if not is_pixel(pixel) { fail Problem.bad_pixel }
     if column >= columns { fail Problem.too_wide }
     if pixel == '#' {
       row[column] |= codes.block_byte(Pattern(1 << (2 * line + x % 2)))

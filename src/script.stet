@@ -38,6 +38,7 @@ table Problem      | message: Str {
   bad_reveal       | "`reveal` takes from 1 to 600 seconds, to two places at most"
   stray_reveal     | "`reveal SECONDS` belongs under a page"
   no_picture       | "pixels need a `picture` line above them"
+  no_colon         | "a line of pixels starts with a colon. If this is a comment, put a word in it"
   bad_viewer_name  | "a viewer needs a name, with no control characters"
   bad_key          | "expected keys: digits, red, green, yellow, blue, up, down, reveal or hold"
   early_press      | "a viewer's presses have to be in order of time"
@@ -68,6 +69,7 @@ type Parser {
   drafts: Map<PageNumber, Draft> = Map(),
   viewers: List<Viewer> = [],
   section: Section = :top,
+  is_after_picture_line: Bool = false,  // The line before was a `picture` line or a line of pixels.
   has_subpages: Bool = false,
   latest: Time = 0,  // The time of the latest press or edition.
 }
@@ -110,9 +112,13 @@ pub fn parse(input: [u8]) -> Script fails Mistake {
 
 fn Parser.read_line(edit self, bytes: [u8]) {
   line = bytes.trim().utf8() else fail Problem.not_utf8
+  word = line[..line.find_in(blanks) else line.size]
+
+  // Pixels that have lost their colon could pass for a comment, so they're looked for first.
+  if @is_after_picture_line and is_bare_pixels(line) { fail Problem.no_colon }
+  @is_after_picture_line = word == "picture" or line.starts_with(":")
   if line.is_empty() or line.starts_with("#") { return }
 
-  word = line[..line.find_in(blanks) else line.size]
   rest = line[word.size..].trim_start()
   match word {
     "station" => @name_station(rest)
@@ -135,6 +141,8 @@ fn Parser.read_line(edit self, bytes: [u8]) {
 }
 
 const blanks = ascii_set(" \t")
+
+fn is_bare_pixels(line: Str) -> Bool { not line.is_empty() and line.bytes.all(markup.is_pixel) }
 
 fn Parser.name_station(edit self, text: Str) {
   @name = markup.to_bytes(text, room: max_name_size) catch :too_wide { fail Problem.long_name }

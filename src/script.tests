@@ -240,6 +240,31 @@ fn mistake_in(text: Str) -> Mistake? {
   none
 }
 
+// The sample's lines 8 to 11 and 13 are its `picture` line and its lines of pixels.
+test "a comment changes nothing, unless it's all pixels and directly under a line of a picture" {
+  (comment, is_all_pixels) = each(
+    ("#", true),
+    (" #. .# ", true),
+    ("#".repeat(100), true),
+    ("# the roof", false),
+    ("#:#", false),
+    ("#\t#", false),
+    ("# é", false),
+    ("\n#####", false),
+    (" \t\r\n#####", false),
+    ("# the roof\n#####", false),
+  )
+  var lines = sample.lines().map(line => "{line}")
+  under = each(0..=lines.size)
+  lines.insert(under, comment)
+  text = lines.join("\n")
+  if is_all_pixels and under is 8..=11 | 13 {
+    expect parse(text) fails Mistake { line: under + 1, message: Problem.no_colon.message }
+  } else {
+    expect parse(text) == parse(sample)
+  }
+}
+
 test "two lines of presses can have the same time" {
   script = parse("page 100\nviewer a\n1 up\n1 down")
   expect script.viewers[0].presses
