@@ -216,9 +216,9 @@ test "a page turns to its next subpage, which is concealed again" with scenarios
   })
 }
 
-fn expect_waits(input: Str, expected: Str) {
+fn expect_waits(input: Str, expected: Str, options: Str = slowly) {
   with_tool(() => {
-    expect run_command("--show waits {slowly}", input: input) == CommandResult { stdout: expected }
+    expect run_command("--show waits {options}", input: input) == CommandResult { stdout: expected }
   })
 }
 
@@ -593,6 +593,107 @@ test "a reveal comes before the rows at the same instant, and is dropped if it's
   expect_waits(input, expected)
 }
 
+test "a subpage can be shown for a frame less than its time, so its answer needs that margin"
+    with scenarios {
+  nexts = "next\n".repeat(5)
+  with_margin = """
+    == A ==
+    0.04s  100 arrived after 0.04s (subpage 1 of 6)
+    5.08s  100 revealed itself
+    5.16s  100 turned to subpage 2 of 6
+    10.20s  100 revealed itself
+    10.28s  100 turned to subpage 3 of 6
+    15.32s  100 revealed itself
+    15.40s  100 turned to subpage 4 of 6
+    20.44s  100 revealed itself
+    20.56s  100 turned to subpage 5 of 6
+    25.60s  100 revealed itself
+    25.60s  100 turned to subpage 6 of 6
+    30.64s  100 revealed itself
+
+    viewer  pages  ready  gave up  waited  longest
+    A           1      0        0   0.04s    0.04s
+
+    """
+  without_margin = """
+    == A ==
+    0.04s  100 arrived after 0.04s (subpage 1 of 6)
+    5.09s  100 revealed itself
+    5.16s  100 turned to subpage 2 of 6
+    10.21s  100 revealed itself
+    10.28s  100 turned to subpage 3 of 6
+    15.33s  100 revealed itself
+    15.40s  100 turned to subpage 4 of 6
+    20.45s  100 revealed itself
+    20.56s  100 turned to subpage 5 of 6
+    25.60s  100 turned to subpage 6 of 6
+    30.65s  100 revealed itself
+
+    viewer  pages  ready  gave up  waited  longest
+    A           1      0        0   0.04s    0.04s
+
+    """
+  (delay, expected) = each(("5.04", with_margin), ("5.05", without_margin))
+  input = "page 100 every 5.08\nreveal {delay}\n{nexts}viewer A\n0 100\n"
+  expect_waits(input, expected, "--repeats 0 --rows 16")
+}
+
+test "a viewer who joins part way through a subpage can miss its answer" with scenarios {
+  expected = """
+    == A ==
+    4.24s  100 arrived after 0.24s (subpage 1 of 3)
+    8.24s  100 turned to subpage 2 of 3
+    13.24s  100 revealed itself
+    16.24s  100 turned to subpage 3 of 3
+    21.24s  100 revealed itself
+
+    viewer  pages  ready  gave up  waited  longest
+    A           1      0        0   0.24s    0.24s
+
+    """
+  input = "page 100 every 8\nreveal 5\nnext\nnext\nviewer A\n4 100\n"
+  expect_waits(input, expected, "--repeats 0 --rows 4")
+}
+
+test "dialing a page again can cost an answer, and so can catching up after a hold" with scenarios {
+  input = """
+    page 100 every 8
+    reveal 5
+    next
+    next
+    viewer A
+    0 100
+    4 100
+    viewer B
+    0 100
+    1 hold
+    12 100
+    """
+  expected = """
+    == A ==
+    0.24s  100 arrived after 0.24s (subpage 1 of 3)
+    4.00s  100 was ready, with no wait (subpage 1 of 3)
+    8.24s  100 turned to subpage 2 of 3
+    13.24s  100 revealed itself
+    16.24s  100 turned to subpage 3 of 3
+    21.24s  100 revealed itself
+
+    == B ==
+    0.24s  100 arrived after 0.24s (subpage 1 of 3)
+    1.00s  100 held
+    12.00s  100 was ready, with no wait (subpage 1 of 3)
+    12.24s  100 turned to subpage 2 of 3
+    16.24s  100 turned to subpage 3 of 3
+    21.24s  100 revealed itself
+
+    viewer  pages  ready  gave up  waited  longest
+    A           2      1        0   0.24s    0.24s
+    B           2      1        0   0.24s    0.24s
+
+    """
+  expect_waits(input, expected, "--repeats 0 --rows 4")
+}
+
 test "each edition has its own count, or none" with scenarios {
   input = """
     page 300
@@ -704,6 +805,27 @@ test "a hold doesn't stop the count, but keeps the reveal back until it ends" wi
     expect after_quiz_arrives("1 hold\n9 700")
       == [held, "9.00s  300 revealed itself", "10.96s  700 arrived after 1.96s"]
   })
+}
+
+test "a page that's left on hold never reveals itself" with scenarios {
+  input = "page 100\nreveal 2\nviewer A\n0 100\n1 hold\nviewer B\n0 100\n1 hold\n9 hold\n"
+  expected = """
+    == A ==
+    0.24s  100 arrived after 0.24s
+    1.00s  100 held
+
+    == B ==
+    0.24s  100 arrived after 0.24s
+    1.00s  100 held
+    9.00s  100 released
+    9.00s  100 revealed itself
+
+    viewer  pages  ready  gave up  waited  longest
+    A           1      0        0   0.24s    0.24s
+    B           1      0        0   0.24s    0.24s
+
+    """
+  expect_waits(input, expected, "--repeats 0 --rows 4")
 }
 
 test "a reveal that a hold kept back gives way to presses, and to an awaited page" with scenarios {

@@ -228,6 +228,39 @@ test "an answer only appears by itself after its full time on the screen, and ne
   })
 }
 
+type QuizDelay = Int where 100 <= it <= 296
+
+// The margin only matters when a frame falls just so, and so each case tries every rate of rows.
+test "with 0.04s to spare, each subpage that a dialed page turns to shows its answer" (
+  station: Station,
+  steps: List<Step>,
+  delay: QuizDelay,
+  pause: Pause,
+) {
+  drafts = ([draft(100, subpages: 3)] + station.drafts).map(one => samples.Draft {
+    ..one,
+    dwell: delay + 4,
+    reveal_delay: delay,
+  })
+
+  for rows_per_frame in 1..=16 {
+    air = Station { ..station, drafts, rows_per_frame }.on_air()
+    seen = watched(air, steps.first_items(10) + [dial(100, pause)])
+    shown = seen.find_last_where(one => one.event is :ready(100) | :arrived(100, _))
+      else panic("the dial had no answer")
+    for i in shown + 1..seen.size {
+      if seen[i].event is not :turned(_) or is_catching_up(seen[..i], 100) { continue }
+      expect seen.get(i + 1)?.event is some(:revealed_itself(100) | :updated(_))
+    }
+  }
+}
+
+// True if the page hasn't changed on the screen since it was held, so the broadcast may be ahead.
+fn is_catching_up(seen: [Seen], page: PageNumber) -> Bool {
+  held = seen.find_last_where(one => one.event == :held(page)) else return false
+  seen[held..].all(one => one.screen?.page != page or one.screen == seen[held].screen)
+}
+
 test "a page that reveals itself changes nothing else that a viewer gets" (
   station: Station,
   steps: List<Step>,
