@@ -55,6 +55,31 @@ pub proof fn subpage_has_its_time(
   stays_in_time(turns, first, later_at)
 }
 
+// A subpage comes onto a screen with its turn's last row. From then until the last row of any other
+// subpage, it has all of its time but 0.04 seconds, which is the margin that an answer needs.
+pub proof fn subpage_loses_a_frame_at_most(
+  air: Transmitter,
+  one: Stamp,
+  first: Tick,
+  other: Stamp,
+  other_at: Tick,
+) {
+  require air.sends(one, first) and air.sends(other, other_at) and one.page == other.page
+  require is_first_turn(air, one, first) and first <= other_at and other.subpage != one.subpage
+  require every tick in first..other_at + 1 {
+    if air.starts_page(one.page, tick) {
+      subpages_at(air.page_at(first), air.sent_at(tick)) == one.subpages
+    }
+  }
+
+  claim air.sent_at(other_at + links_row) - air.sent_at(first + links_row)
+    >= air.page_at(first).dwell - 4
+
+  if air.sent_at(other_at) - air.sent_at(first) < air.page_at(first).dwell {
+    subpage_has_its_time(air, one, first, other, other_at)
+  }
+}
+
 // True if the page has had no turn before this one, or its last had another subpage or another
 // number of them.
 spec fn is_first_turn(air: Transmitter, stamp: Stamp, start: Int) -> Bool {
