@@ -1,6 +1,8 @@
 # Notes
 
-## Open question
+## Open questions
+Should the subpage that a page catches up to after a hold always show its answer? Rule 15 was asked for with no word about earlier holds, but so was that every report stays as it is. With `page 100 every 8`, `reveal 5`, two `next` lines and the presses `0 100`, `1 hold` and `12 100`, the page turns to subpage 2 at 12.24s, and on to 3 at 16.24s without the answer. The report is kept, and this counts as joining a subpage part way.
+
 Should a held page reveal itself? The ticket for `reveal SECONDS` says that keys that print no screen don't stop the count, and `hold` is one of those. But it doesn't name rule 11, under which a held screen can't change by itself. So rule 11 is kept: the count runs on during a hold, and a reveal that falls due then waits for the hold to end. A set that's left on hold never shows the answer.
 
 ## Rules that must always hold
@@ -18,6 +20,7 @@ Should a held page reveal itself? The ticket for `reveal SECONDS` says that keys
 12. An answer never appears by itself until that subpage of that edition has been on my screen for its full time.
 13. A page that reveals itself never changes which pages, subpages and editions I get, or when I get them.
 14. If I leave the colon off one line of pixels, directly under its `picture` line or another line of pixels, I'm told which line, unless that leaves it blank.
+15. If `every` is at least 0.04 seconds longer than `reveal`, and I dial a page and press nothing more, each subpage that it turns to shows its answer before it turns again, unless a new edition comes first. For now, this leaves out the subpage that a page catches up to after an earlier hold.
 
 ## Other rules that a user would notice
 - Popularity shares out a fixed number of spare turns, so a very popular page can't stretch the loop.

@@ -118,8 +118,12 @@ With `--show waits`, Ann's report is:
 
 The count starts afresh whenever a page, a subpage or an edition comes onto the screen, or the page is dialed again. The `reveal` key cancels it, or conceals an answer that has already appeared. Other keys leave it running.
 
-Two things can keep an answer from appearing:
-- A page doesn't put off turning for it, so give a rotating page an `every` that's longer than its `reveal`.
+A page doesn't put off turning for an answer, and a subpage can be on the screen for a frame less than its time. So give a rotating page an `every` that's at least 0.04 seconds longer than its `reveal`. Then, if a viewer dials the page and presses nothing more, each subpage that it turns to shows its answer before it turns again, except in these cases:
+- A viewer who joins part way through a subpage can miss that answer. That can happen to the subpage that they first get, and to the one that a page catches up to after a hold, even if they ended the hold by dialing.
+- A new edition can cost an answer. It drops the count for the old one, and may itself come part way through a subpage.
+
+Keys can keep an answer from appearing too:
+- Dialing the page again restarts the count, so the page may turn first.
 - A held page doesn't change by itself. If the time is up during a hold, the answer waits until a key ends the hold.
 
 ## How it works
@@ -143,6 +147,7 @@ The rules for holding, dialing and answers are proved of each step: a key is pre
 **Subpages**
 - **Each turn carries the right subpage,** by the rule under "Rotating pages".
 - **Subpages go out in order, each for at least its time, and none is skipped,** however unpopular or often updated the page, unless an edition changes how many there are. That's their time on the air, so a viewer who tunes in part way gets less. That a viewer sees each of them is only tested.
+- **A subpage loses at most 0.04 seconds of its time,** counting from the last row of its first turn to the last row of the next subpage's, unless an edition changes how many there are. That a viewer then gets each answer, if `every` is 0.04 seconds longer than `reveal`, is only tested.
 
 **The screen**
 - **Subpages and editions are never mixed.** A turn sends the latest edition that had been published when it started. Every screen that a viewer gets has all the text of one subpage and the links of its edition in the magazine, with each row in its place. Up and down lead to the pages on either side. What's in the header is only tested.
@@ -169,6 +174,7 @@ A receiver can't store a fifth page, since its memory is an array of four. The p
 - That a viewer sees each subpage of a page that they've never held, in order, and when a page stops turning after their last press.
 - That a page in the receiver is kept up to date, also once a hold has ended, and that a receiver hears each row at most once. Skipping ahead in time is proved never to miss the dialed page, and for the rest it's compared with a frame-by-frame run.
 - That a viewer who comes back to a page doesn't get an earlier edition than before, and that a page's printed longest wait is at most 0.05s over the real one.
+- That a line of pixels that has lost its colon is reported, and that other comments change nothing.
 - Reading the script and the options, writing the header, decoding the control bytes, and drawing.
 - Printing the events, the summary and the schedule, and the exit codes.
 
