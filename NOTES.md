@@ -1,9 +1,7 @@
 # Notes
 
-## Open questions
+## Open question
 Should the subpage that a page catches up to after a hold always show its answer? Rule 15 was asked for with no word about earlier holds, but so was that every report stays as it is. With `page 100 every 8`, `reveal 5`, two `next` lines and the presses `0 100`, `1 hold` and `12 100`, the page turns to subpage 2 at 12.24s, and on to 3 at 16.24s without the answer. The report is kept, and this counts as joining a subpage part way.
-
-Should a held page reveal itself? The ticket for `reveal SECONDS` says that keys that print no screen don't stop the count, and `hold` is one of those. But it doesn't name rule 11, under which a held screen can't change by itself. So rule 11 is kept: the count runs on during a hold, and a reveal that falls due then waits for the hold to end. A set that's left on hold never shows the answer.
 
 ## Rules that must always hold
 1. Every page is sent at least once in each full loop, however unpopular.
@@ -51,7 +49,7 @@ Should a held page reveal itself? The ticket for `reveal SECONDS` says that keys
 - A new page, subpage or edition starts out concealed. Dialing the page on the screen conceals it again, and counts as a page that was ready.
 - The count toward a page's own reveal starts afresh with each arrived, ready, turned or changed caption, and any earlier count is dropped. The `reveal` key cancels it. Keys that print no screen don't stop or restart it, so it runs on while another page is being waited for.
 - A page reveals itself to the hundredth, even if nothing was concealed. That counts for nothing in the summary, and isn't a press, so it leaves a half-typed number alone.
-- If a page's time to reveal itself is up during a hold, it does so at the instant that a key ends the hold, unless that instant's presses cancel the count, restart it or hold the page again.
+- The count runs on during a hold, but a held page doesn't reveal itself. If its time is up during the hold, it does so at the instant that a key ends the hold, unless that instant's presses cancel the count, restart it or hold the page again.
 - A script isn't refused because some of it can't be seen.
 - Double height does nothing in the header or on the last row.
 - Viewers are printed one after another, in the script's order. Each `viewer` line has its own receiver, even if the name is repeated.

@@ -131,7 +131,7 @@ There are 25 frames a second, and a page's turn takes 25 rows: a header, 23 rows
 
 The old page stays on the screen until the dialed one is whole. With its other room, a receiver guesses the next key: the last link key that was used, and then red, green, yellow, blue, up and down.
 
-Time is simulated, and skips over the rows that a receiver would ignore. With 800 pages, a million page requests take about 4 seconds, or 7 with 1.4 GB of screens. A hundred viewers who each watch a few minutes of 800 rotating pages, at the end of the week, take about a second. A receiver catches every subpage of the pages that it has, so one that has four fast pages for a whole week between two presses takes a second or two by itself.
+Time is simulated, and skips over the rows that a receiver would ignore. With 800 pages, a million page requests take about 4 seconds, or 7 with 1.4 GB of screens. A hundred viewers who each watch a few minutes of 800 rotating pages, at the end of the week, take about a second. A receiver catches every subpage of the pages that it has, so one that has four fast pages for a whole week between two presses takes a few seconds by itself. That cost is for each viewer whose set is left for days like this, so a hundred of them take minutes.
 
 ## What's proved
 The proofs start from the magazine and the presses once they've been read. They end at what the receiver has on its screen, before that's drawn and printed.
