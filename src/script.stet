@@ -112,13 +112,14 @@ pub fn parse(input: [u8]) -> Script fails Mistake {
 
 fn Parser.read_line(edit self, bytes: [u8]) {
   line = bytes.trim().utf8() else fail Problem.not_utf8
-  word = line[..line.find_in(blanks) else line.size]
 
   // Pixels that have lost their colon could pass for a comment, so they're looked for first.
-  if @is_after_picture_line and is_bare_pixels(line) { fail Problem.no_colon }
-  @is_after_picture_line = word == "picture" or line.starts_with(":")
+  could_be_pixels = replace(edit @is_after_picture_line, false)
+  if could_be_pixels and is_bare_pixels(line) { fail Problem.no_colon }
   if line.is_empty() or line.starts_with("#") { return }
 
+  word = line[..line.find_in(blanks) else line.size]
+  @is_after_picture_line = word == "picture" or line.starts_with(":")
   rest = line[word.size..].trim_start()
   match word {
     "station" => @name_station(rest)
