@@ -74,24 +74,25 @@ test "the schedule gives the popular page every other turn" with scenarios {
   })
 }
 
-fn plain_screen(header: Str, first_row: Str, second_row: Str = "") -> Text {
-  top = "|{header}|\n|{first_row.pad_end(40)}|\n|{second_row.pad_end(40)}|\n"
-  top + "|{" ".repeat(40)}|\n".repeat(21) + "\n"
+// A screen as `--plain` draws it, with blank rows under the ones that are given.
+fn plain_screen(header: Str, rows: [Str]) -> Text {
+  top = "|{header}|\n" + rows.map(row => "|{row.pad_end(40)}|\n").join("")
+  top + "|{" ".repeat(40)}|\n".repeat(23 - rows.size) + "\n"
 }
 
 test "a screen follows each change, and reveal shows what was concealed" with scenarios {
   header = "P100 TV                         00:00:03"
   expected = "== Cy ==\n3.96s  100 arrived after 2.96s\n"
-    + plain_screen(header, "Hello")
+    + plain_screen(header, ["Hello"])
     + "5.00s  revealed\n"
-    + plain_screen(header, "Hello you")
+    + plain_screen(header, ["Hello you"])
     + "6.00s  concealed\n"
-    + plain_screen(header, "Hello")
+    + plain_screen(header, ["Hello"])
   with_tool(() => {
     input = station + "\nviewer Cy\n1 100\n5 reveal\n6 reveal"
     output = run_command("--plain {slowly}", input: input).stdout
     expect output.contains(expected)
-    expect output.contains(plain_screen("P101 TV                         00:00:04", "New news"))
+    expect output.contains(plain_screen("P101 TV                         00:00:04", ["New news"]))
   })
 }
 
@@ -204,11 +205,11 @@ test "a page turns to its next subpage, which is concealed again" with scenarios
     1 reveal
     """
   expected = "== Ann ==\n0.96s  100 arrived after 0.96s (subpage 1 of 2)\n"
-    + plain_screen("P100 TV                         00:00:00", "First half")
+    + plain_screen("P100 TV                         00:00:00", ["First half"])
     + "1.00s  revealed\n"
-    + plain_screen("P100 TV                         00:00:00", "First half", " one")
+    + plain_screen("P100 TV                         00:00:00", ["First half", " one"])
     + "2.96s  100 turned to subpage 2 of 2\n"
-    + plain_screen("P100 TV                         00:00:02", "Second half")
+    + plain_screen("P100 TV                         00:00:02", ["Second half"])
     + "\nviewer  pages  ready  gave up  waited  longest\n"
     + "Ann         1      0        0   0.96s    0.96s\n"
   with_tool(() => {
@@ -471,9 +472,9 @@ test "a quiz page reveals its own answer" with scenarios {
     """
   header = "P300 QUIZ TV                    00:00:00"
   expected = "== Ann ==\n0.96s  300 arrived after 0.96s\n"
-    + plain_screen(header, "What has keys but no locks?")
+    + plain_screen(header, ["What has keys but no locks?"])
     + "5.96s  300 revealed itself\n"
-    + plain_screen(header, "What has keys but no locks?", " A piano.")
+    + plain_screen(header, ["What has keys but no locks?", " A piano."])
     + "\nviewer  pages  ready  gave up  waited  longest\n"
     + "Ann         1      0        0   0.96s    0.96s\n"
   with_tool(() => {
@@ -932,7 +933,7 @@ test "other comments in and around a picture stay comments" with scenarios {
     0 100
     """
   expected = "== A ==\n0.24s  100 arrived after 0.24s\n"
-    + plain_screen("P100 CAROUSEL                   00:00:00", " 🬴", "Home")
+    + plain_screen("P100 CAROUSEL                   00:00:00", [" 🬴", "Home"])
     + "\nviewer  pages  ready  gave up  waited  longest\n"
     + "A           1      0        0   0.24s    0.24s\n"
   with_tool(() => {
@@ -986,5 +987,188 @@ test "the demo station plays, and its quiz keeps its answers until they are reve
     write_file("demo", demo)
     expect run_command("demo --show waits") == CommandResult { stdout: expected }
     expect run_command("demo --plain").stdout.count("bagels") == 1
+  })
+}
+
+test "by default, there are twice as many spare turns as pages" with scenarios {
+  expected = """
+    The loop has 9 turns, and takes 2.28s.
+
+    100 200 100 200 300 100 200 100 200
+
+    page  popularity  turns  wait at most
+    100            1      4         1.00s
+    200            1      4         1.00s
+    300            0      1         2.52s
+
+    """
+  with_tool(() => {
+    write_file("tv.txt", "page 100\npage 200\npage 300 popularity 0\n")
+    expect run_command("tv.txt --show schedule") == CommandResult { stdout: expected }
+  })
+}
+
+test "keys follow the last `links` line and wrap around, and each `viewer` line has its own set"
+    with scenarios {
+  input = """
+    page 100
+    links 200 200
+    links - 300
+    page 100 at 10
+    page 200
+    page 300
+    page 899
+    viewer Ann
+    0 300
+    0.5 899
+    2 899
+    5 up
+    14 red
+    15 green
+    viewer Ann
+    0 100
+    1 down
+    """
+  expected = """
+    == Ann ==
+    0.50s  gave up on 300 after 0.50s
+    3.96s  899 arrived after 3.46s
+    5.00s  100 was ready, with no wait
+    12.96s  100 changed to edition 2
+    14.00s  red leads nowhere
+    15.00s  300 was ready, with no wait
+
+    == Ann ==
+    0.96s  100 arrived after 0.96s
+    3.96s  899 arrived after 2.96s
+
+    viewer  pages  ready  gave up  waited  longest
+    Ann         3      2        1   3.96s    3.46s
+    Ann         2      0        0   3.92s    2.96s
+
+    """
+  expect_waits(input, expected)
+}
+
+test "a dial that ends a hold restarts the count, or lets the answer out if its page is missing"
+    with scenarios {
+  input = """
+    page 100 every 8
+    reveal 5
+    next
+    next
+    viewer A
+    0 100
+    1 hold
+    12 100
+    viewer B
+    0 100
+    1 hold
+    6 red
+    7 777
+    """
+  expected = """
+    == A ==
+    0.24s  100 arrived after 0.24s (subpage 1 of 3)
+    1.00s  100 held
+    12.00s  100 was ready, with no wait (subpage 1 of 3)
+    12.24s  100 turned to subpage 2 of 3
+    16.24s  100 turned to subpage 3 of 3
+    21.24s  100 revealed itself
+
+    == B ==
+    0.24s  100 arrived after 0.24s (subpage 1 of 3)
+    1.00s  100 held
+    6.00s  red leads nowhere
+    7.00s  777 isn't in the magazine
+    7.00s  100 revealed itself
+    8.24s  100 turned to subpage 2 of 3
+    13.24s  100 revealed itself
+    16.24s  100 turned to subpage 3 of 3
+    21.24s  100 revealed itself
+
+    viewer  pages  ready  gave up  waited  longest
+    A           2      1        0   0.24s    0.24s
+    B           1      0        0   0.24s    0.24s
+
+    """
+  expect_waits(input, expected, "--repeats 0 --rows 4")
+}
+
+test "a second `station` line replaces the first, and `links` doesn't end a picture"
+    with scenarios {
+  input = """
+    station OLD
+    station TV
+    page 100
+    picture \{double}\{red-blocks}
+    :#.
+    links 100
+    :#.
+    :##
+    :##
+    |
+    |Home
+    viewer A
+    0 100
+    """
+  expected = "== A ==\n0.24s  100 arrived after 0.24s\n"
+    + plain_screen("P100 TV                         00:00:00", ["  ▌", "  🬺", "  🬎", "", "Home"])
+    + "\nviewer  pages  ready  gave up  waited  longest\n"
+    + "A           1      0        0   0.24s    0.24s\n"
+  with_tool(() => {
+    expect run_command("--repeats 0 --rows 4 --plain", input: input)
+      == CommandResult { stdout: expected }
+  })
+}
+
+test "a screen in color, byte for byte" with scenarios {
+  input = """
+    station TV
+    page 100
+    |\{blue}\{background}\{yellow}Hi\{flash}!
+    |\{green-blocks}\{separated}#
+    viewer A
+    0 100
+    """
+  white = "\x1b[0;38;5;231;48;5;16m"
+  yellow = "\x1b[0;38;5;226;48;5;16m"
+  cyan = "\x1b[0;38;5;51;48;5;16m"
+  green = "\x1b[0;38;5;46;48;5;16m"
+  blue_on_blue = "\x1b[0;38;5;21;48;5;21m"
+  yellow_on_blue = "\x1b[0;38;5;226;48;5;21m"
+  flashing = "\x1b[0;38;5;226;48;5;21;5m"
+  reset = "\x1b[0m"
+  expected = "== A ==\n0.24s  100 arrived after 0.24s\n"
+    + "{white}P100 {yellow}TV{" ".repeat(25)}{cyan}00:00:00{reset}\n"
+    + "{white} {blue_on_blue}  {yellow_on_blue}Hi {flashing}!{" ".repeat(33)}{reset}\n"
+    + "{white}  {green}⠉{" ".repeat(37)}{reset}\n"
+    + "{white}{" ".repeat(40)}{reset}\n".repeat(21)
+    + "\n\nviewer  pages  ready  gave up  waited  longest\n"
+    + "A           1      0        0   0.24s    0.24s\n"
+  with_tool(() => {
+    expect run_command("", input: input) == CommandResult { stdout: expected }
+  })
+}
+
+test "a mistake between a late line and the first `next` is reported first" with scenarios {
+  with_tool(() => {
+    expect run_command("", input: "viewer A\n604801 100\npage 99\npage 100\nnext\n")
+      == CommandResult {
+        exit_code: 1,
+        stderr: "carousel: line 3: a page number is from 100 to 899\n",
+      }
+  })
+}
+
+test "a file that's missing, or an option that's out of range, is named" with scenarios {
+  with_tool(() => {
+    expect run_command("nowhere.txt") == CommandResult {
+      exit_code: 2,
+      stderr: "carousel: \"nowhere.txt\": no such file or folder\n",
+    }
+
+    expect run_command("--rows 17", input: "page 100\n")
+      == CommandResult { exit_code: 2, stderr: "carousel: --rows must be 1 to 16 (see --help)\n" }
   })
 }
