@@ -2,6 +2,8 @@
 //
 // Nearly every packet is one that the receiver ignores, so this skips straight to the next header
 // that it wants. The cost follows the number of pages caught, and not the hours on the air.
+part viewing/countdown, viewing/waits, proofs/keypad
+
 import ./magazine { Time, max_seconds }
 import ./packet { Link, PageNumber, Stamp, packets_per_page }
 import ./receiver { Digit, Key, Receiver }
@@ -23,8 +25,6 @@ pub type Event =
   | nothing_to_hold
   | no_link(Link)
 
-data Wait { page: PageNumber, since: Time }
-
 type Session {
   set: Receiver = Receiver(),
   wait: Wait? = none,
@@ -40,89 +40,6 @@ type Session {
 // True if the receiver has heard nothing but this magazine.
 spec fn Session.is_tuned_to(self, air: Transmitter) -> Bool {
   every heard in @set.history { transmitter.is_from(air.magazine, heard) }
-}
-
-// True if there's a wait exactly when a page of the magazine is dialed and isn't on the screen, and
-// the only turn of that page that has started since is the one that's being caught.
-spec fn Session.is_on_time(self, air: Transmitter) -> Bool {
-  wait = @wait else return not air.magazine.pages.any(page => page.number == @set.awaited())
-  wait.page == @set.awaited()
-    and air.magazine.pages.any(page => page.number == wait.page)
-    and wait.since <= air.sent_at(@tick)
-    and every start in 0..@tick {
-      if air.starts_page(wait.page, start) and air.sent_at(start) >= wait.since {
-        @set.incoming() is some(sheet)
-          and air.is_stamp_of_turn(start, sheet.stamp)
-          and sheet.filled == @tick - start
-      }
-    }
-}
-
-// The time to reveal itself that came with the page on the screen.
-spec fn Session.reveal_delay(self) -> Int? {
-  sheet = try @set.screen()
-  Int(try packet.read_reveal_delay(sheet.packets[packet.links_row].bytes))
-}
-
-// True if any countdown gives what's on the screen its full time there.
-spec fn Session.counts_in_full(self) -> Bool {
-  if @reveal_at is some(due) { @reveal_delay() is some(delay) and due >= @shown_at + delay }
-}
-
-// True if the screen is concealed, and its count, if it has one, runs from this time.
-spec fn Session.counts_from(self, time: Int) -> Bool {
-  not @set.is_revealed
-    and @shown_at == time
-    and if @reveal_delay() is some(delay) {
-      @reveal_at is some(due) and due == time + delay
-    } else {
-      @reveal_at is none
-    }
-}
-
-spec fn Session.shows_the_same_as(self, earlier: Session) -> Bool {
-  identical(@set.screen(), earlier.set.screen())
-    and @set.is_revealed == earlier.set.is_revealed
-    and @shown_at == earlier.shown_at
-}
-
-// True if a reveal was due before this time, and no hold is keeping it back.
-spec fn Session.owes_reveal(self, time: Int) -> Bool {
-  @reveal_at is some(due) and due < time and not @set.is_holding
-}
-
-// True if this press is the first of a viewer's digits for more than 3 seconds.
-spec fn is_after_pause(presses: [Press], at: Int) -> Bool {
-  0 <= at < presses.size and every i in 0..at {
-    if presses[i].key is :digit(_) { presses[at].time - presses[i].time > 300 }
-  }
-}
-
-// The page whose number ends at this press, if it was typed after a pause and with no gap over 3
-// seconds.
-spec fn page_typed_afresh(presses: [Press], last: Int) -> Int? {
-  if last >= presses.size or not is_after_pause(presses, last - 2) { return none }
-  (first, second, third) = (presses[last - 2], presses[last - 1], presses[last])
-  if second.time - first.time > 300 or third.time - second.time > 300 { return none }
-  (:digit(hundreds), :digit(tens), :digit(units)) =
-    (first.key, second.key, third.key) else return none
-
-  number = 100 * hundreds + 10 * tens + units
-  if 100 <= number <= 899 { number } else { none }
-}
-
-// The digits that are half typed after this many presses.
-spec fn half_typed(presses: [Press], count: Int) -> List<Digit> {
-  if not (0 < count <= presses.size) { return [] }
-  press = presses[count - 1]
-  is_soon = count > 1 and press.time - presses[count - 2].time <= 300
-  receiver.digits_after(if is_soon { half_typed(presses, count - 1) } else { [] }, press.key)
-}
-
-proof fn pause_starts_afresh(presses: [Press], last: Int) {
-  claim if page_typed_afresh(presses, last) is some(page) {
-    half_typed(presses, last) == [page / 100, page / 10 % 10]
-  }
 }
 
 // The receiver stays on after the last press, until its screen has nothing new to show.
@@ -245,47 +162,6 @@ fn Session.count_screen(edit self) {
   stamp = @set.screen()?.stamp else return
   seen.retain(earlier => earlier.page == stamp.page and earlier.edition == stamp.edition)
   seen.push_unique(stamp)
-}
-
-fn Session.start_countdown(edit self, now: Time) {
-  @reveal_at = @set.screen()?.reveal_delay().map(delay => now + delay)
-  @shown_at = proof_only(now)
-}
-
-// Reveals the screen if that was due before this time, unless it's held. This is called ahead of
-// whatever happens next, so the receiver never has to wake, or stay on, to hear more for it.
-fn Session.reveal_before<E>(
-  edit self,
-  air: Transmitter,
-  time: Time,
-  notice: fn(Time, Event, Receiver) fails E,
-) {
-  proved require @is_tuned_to(air) and @is_on_time(air) and @counts_in_full()
-  claim @is_tuned_to(air) and @is_on_time(air) and @counts_in_full()
-
-  // No reveal gets ahead of a row that's sent before it.
-  proved require time <= air.sent_at(@tick) + 1 or @tick == Size.largest()
-
-  // A reveal that's owed is told once, with the time that it was due.
-  claim Session.tell.calls.size == Int((old self).owes_reveal(time))
-  claim before Session.tell(_, _, told, event, _) {
-    told == old @reveal_at and event is :revealed_itself(_)
-  }
-
-  // Nothing else changes, so it can't affect what the receiver catches or shows.
-  claim if (old self).owes_reveal(time) {
-    @set.differs_only_in_reveal(old @set)
-      and identical(self, Session { ..old self, set: @set, reveal_at: none })
-  } else {
-    identical(self, old self)
-  }
-
-  due = @reveal_at else return
-  if due >= time or @set.is_holding { return }
-  page = @set.screen()?.stamp.page else panic("a countdown is for the page on the screen")
-  @reveal_at = none
-  @set.reveal_itself()
-  @tell(air, due, :revealed_itself(page), notice)
 }
 
 fn Session.hear_next<E>(
@@ -501,32 +377,6 @@ spec fn Session.is_true(self, air: Transmitter, time: Time, event: Event) -> Boo
     :nothing_to_hold => showing is none
     :no_link(link) => @set.asked_for(:link(link), time) is none
   }
-}
-
-// True if the magazine has the screen's edition reveal itself, and this subpage of it has been on
-// the screen for all of that time.
-spec fn Session.has_had_its_time(self, air: Transmitter, time: Time) -> Bool {
-  @set.screen()?.stamp is some(stamp) and any page in air.magazine.pages {
-    page.number == stamp.page
-      and page.editions.get(stamp.edition)?.reveal_delay is some(delay)
-      and time - @shown_at >= delay
-  }
-}
-
-// True if this is how long the wait has lasted, which is no more than a loop and a turn, and the
-// page hasn't gone by in an earlier frame of it.
-spec fn Session.has_waited(
-  self,
-  air: Transmitter,
-  time: Time,
-  page: PageNumber,
-  waited: Time,
-) -> Bool {
-  @wait is some(wait)
-    and wait.page == page
-    and waited == time - wait.since
-    and waited <= air.loop_and_turn()
-    and not air.has_gone_by(page, wait.since, time.ceil_div(4) * air.rows_per_frame)
 }
 
 fn Session.is_showing(self, page: PageNumber) -> Bool { @set.screen()?.stamp.page == page }
