@@ -2,7 +2,7 @@
 //
 // Nearly every packet is one that the receiver ignores, so this skips straight to the next header
 // that it wants. The cost follows the number of pages caught, and not the hours on the air.
-part viewing/countdown, viewing/waits, proofs/keypad
+part viewing/countdown, viewing/last_round, viewing/waits, proofs/keypad
 
 import ./magazine { Time, max_seconds }
 import ./packet { Link, PageNumber, Stamp, packets_per_page }
@@ -78,8 +78,7 @@ pub fn watch<E>(air: Transmitter, presses: [Press], notice: fn(Time, Event, Rece
     holds(proof_only(if page_typed_afresh(presses, i) is some(page) { session.set.dialed == page }))
   }
 
-  session.last_round = []
-  session.count_screen()
+  session.begin_last_round()
   session.listen(air, until: Size.largest(), notice)
   session.reveal_before(air, Size.largest(), notice)
 
@@ -144,24 +143,13 @@ fn Session.next_wanted(self, air: Transmitter, until: Tick) -> Tick {
 }
 
 fn Session.next_wanted_of(self, air: Transmitter, page: PageNumber, stored: Stamp?) -> Tick? {
-  // With no presses to come, other pages can't reach the screen, and they might turn forever.
-  if @last_round is not none and page != @set.dialed and not @is_showing(page) { return none }
-
+  if not @can_reach_screen(page) { return none }
   stamp = stored else return air.next_header(page, none, @tick)
-  has_stopped = @last_round is some(seen) and seen.size == stamp.subpages
-  if has_stopped {
+  if @has_stopped_turning(stamp) {
     air.next_header(page, stamp.edition, @tick)
   } else {
     air.next_change(stamp, @tick)
   }
-}
-
-// Counts what's on the screen toward the last round. Another page or edition begins a new one.
-fn Session.count_screen(edit self) {
-  edit seen = @last_round else return
-  stamp = @set.screen()?.stamp else return
-  seen.retain(earlier => earlier.page == stamp.page and earlier.edition == stamp.edition)
-  seen.push_unique(stamp)
 }
 
 fn Session.hear_next<E>(
@@ -230,7 +218,7 @@ fn Session.hear_next<E>(
 
   edition_before = @set.screen()?.stamp.edition
   if not @set.hear(heard) { return }
-  @count_screen()
+  @add_screen_to_last_round()
 
   now = air.time_of(tick)
   @start_countdown(now)
