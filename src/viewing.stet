@@ -37,6 +37,11 @@ type Session {
   last_round: List<Stamp>? = none,
 }
 
+// What each step of a session needs, and keeps.
+spec fn Session.is_sound(self, air: Transmitter) -> Bool {
+  @is_tuned_to(air) and @is_on_time(air) and @counts_in_full()
+}
+
 // True if the receiver has heard nothing but this magazine.
 spec fn Session.is_tuned_to(self, air: Transmitter) -> Bool {
   every heard in @set.history { transmitter.is_from(air.magazine, heard) }
@@ -59,8 +64,7 @@ pub fn watch<E>(air: Transmitter, presses: [Press], notice: fn(Time, Event, Rece
 
   var session = Session {}
   for i, press in presses {
-    // Each step of a session needs these three, and keeps them.
-    invariant session.is_tuned_to(air) and session.is_on_time(air) and session.counts_in_full()
+    invariant session.is_sound(air)
     invariant session.tick == 0 or (i > 0 and air.sent_at(session.tick - 1) < presses[i - 1].time)
     invariant if session.wait is some(wait) { wait.since < 100 * max_seconds }
 
@@ -75,7 +79,9 @@ pub fn watch<E>(air: Transmitter, presses: [Press], notice: fn(Time, Event, Rece
 
     // A number that's typed after a pause is dialed, whatever was typed before.
     proof pause_starts_afresh(presses, i)
-    holds(proof_only(if page_typed_afresh(presses, i) is some(page) { session.set.dialed == page }))
+    claim_here(
+      proof_only(if page_typed_afresh(presses, i) is some(page) { session.set.dialed == page })
+    )
   }
 
   session.begin_last_round()
@@ -87,11 +93,13 @@ pub fn watch<E>(air: Transmitter, presses: [Press], notice: fn(Time, Event, Rece
   }
 
   // Nobody is left waiting, for a page or for its answer.
-  holds(proof_only(session.wait is none))
-  holds(proof_only(not session.owes_reveal(Size.largest())))
+  claim_here(proof_only(session.wait is none))
+  claim_here(proof_only(not session.owes_reveal(Size.largest())))
 }
 
-fn holds(fact: ProofOnly<Bool>) {
+// States a claim about one point in a function's body, which the caller has to prove there. A
+// `prove` step wouldn't do, since that's only a hint, and is pruned if no claim needs it.
+fn claim_here(fact: ProofOnly<Bool>) {
   proved require fact
 }
 
@@ -101,15 +109,14 @@ fn Session.listen<E>(
   until: Tick,
   notice: fn(Time, Event, Receiver) fails E,
 ) {
-  proved require @is_tuned_to(air) and @is_on_time(air) and @counts_in_full() and @tick <= until
-  claim if succeeds { @is_tuned_to(air) and @is_on_time(air) and @tick == until }
-  claim if succeeds { @counts_in_full() }
+  proved require @is_sound(air) and @tick <= until
+  claim if succeeds { @is_sound(air) and @tick == until }
   claim before Session.reveal_before(_, _, time, _) { time <= air.sent_at(until - 1) + 1 }
   claim @wait is none or @wait == old @wait
   claim @set.digits == (old @set).digits and @set.last_digit_at == (old @set).last_digit_at
 
   while @tick < until {
-    invariant @is_tuned_to(air) and @is_on_time(air) and @counts_in_full() and @tick <= until
+    invariant @is_sound(air) and @tick <= until
     invariant @wait is none or @wait == old @wait
 
     if not @set.is_catching() { @tick = @next_wanted(air, until) }
@@ -158,9 +165,10 @@ fn Session.hear_next<E>(
   turn: Turn,
   notice: fn(Time, Event, Receiver) fails E,
 ) {
-  proved require @is_tuned_to(air) and @is_on_time(air)
-  proved require air.is_turn(@tick - @tick % packets_per_page, turn)
-  claim if succeeds { @is_tuned_to(air) and @is_on_time(air) }
+  // The turn is the one that this tick is in, and a reveal that's due has come first.
+  proved require @is_sound(air) and air.is_turn(@tick - @tick % packets_per_page, turn)
+  proved require not @owes_reveal(air.sent_at(@tick) + 1)
+  claim if succeeds { @is_sound(air) } else { @counts_in_full() }
   claim @wait is none or @wait == old @wait
   claim @set.digits == (old @set).digits and @set.last_digit_at == (old @set).last_digit_at
 
@@ -188,10 +196,7 @@ fn Session.hear_next<E>(
     }
   }
 
-  // A reveal that's due has come first. A change of screen starts the count afresh, and nothing
-  // else that's heard touches it.
-  proved require @counts_in_full() and not @owes_reveal(air.sent_at(@tick) + 1)
-  claim @counts_in_full()
+  // A change of screen starts the count afresh, and nothing else that's heard touches it.
   claim if @set.screen()?.stamp != (old @set).screen()?.stamp {
     @counts_from(air.sent_at(old @tick))
   } else {
@@ -242,9 +247,10 @@ fn Session.press<E>(
   press: Press,
   notice: fn(Time, Event, Receiver) fails E,
 ) {
-  proved require @is_tuned_to(air) and @is_on_time(air)
+  // The rows and any reveal from before the press have come first, and no later rows have.
+  proved require @is_sound(air) and not @owes_reveal(press.time)
   proved require every tick: Tick { (tick >= @tick) == (air.sent_at(tick) >= press.time) }
-  claim if succeeds { @is_tuned_to(air) and @is_on_time(air) }
+  claim if succeeds { @is_sound(air) }
   claim @tick == old @tick
 
   // The receiver gets this key and its time, once, and hears nothing meanwhile.
@@ -270,10 +276,8 @@ fn Session.press<E>(
     any Session.tell(_, _, _, event, _) returned _ { event is :gave_up(_, _) }
   }
 
-  // A reveal that was due has come first. A page that's ready starts the count afresh, and the
-  // reveal key cancels it. Other keys leave it alone, unless its time was up during a hold.
-  proved require @counts_in_full() and not @owes_reveal(press.time)
-  claim if succeeds { @counts_in_full() }
+  // A page that's ready starts the count afresh, and the reveal key cancels it. Other keys leave it
+  // alone, unless its time was up during a hold.
   claim if succeeds {
     if (old @set).asked_for(press.key, press.time) is some(page) and @is_showing(page) {
       @counts_from(press.time)

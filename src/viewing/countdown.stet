@@ -14,8 +14,8 @@ fn Session.reveal_before<E>(
   time: Time,
   notice: fn(Time, Event, Receiver) fails E,
 ) {
-  proved require @is_tuned_to(air) and @is_on_time(air) and @counts_in_full()
-  claim @is_tuned_to(air) and @is_on_time(air) and @counts_in_full()
+  proved require @is_sound(air)
+  claim @is_sound(air)
 
   // No reveal gets ahead of a row that's sent before it.
   proved require time <= air.sent_at(@tick) + 1 or @tick == Size.largest()
