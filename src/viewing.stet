@@ -196,12 +196,7 @@ fn Session.hear_next<E>(
     }
   }
 
-  // A change of screen starts the count afresh, and nothing else that's heard touches it.
-  claim if @set.screen()?.stamp != (old @set).screen()?.stamp {
-    @counts_from(air.sent_at(old @tick))
-  } else {
-    @reveal_at == old @reveal_at and @shows_the_same_as(old self)
-  }
+  claim @count_follows_row(old self, air.sent_at(old @tick))
 
   // Only the page that the viewer is waiting for can change a screen that's held.
   claim if (old @set).is_holding and @set.screen()?.stamp != (old @set).screen()?.stamp {
@@ -276,34 +271,18 @@ fn Session.press<E>(
     any Session.tell(_, _, _, event, _) returned _ { event is :gave_up(_, _) }
   }
 
-  // A page that's ready starts the count afresh, and the reveal key cancels it. Other keys leave it
-  // alone, unless its time was up during a hold.
-  claim if succeeds {
-    if (old @set).asked_for(press.key, press.time) is some(page) and @is_showing(page) {
-      @counts_from(press.time)
-    } else if press.key is :reveal_key {
-      @reveal_at is none
-    } else {
-      @shows_the_same_as(old self)
-        and @reveal_at
-          == if (old @set).is_holding and old @reveal_at is some(due) and due < press.time {
-            press.time
-          } else {
-            old @reveal_at
-          }
-    }
-  }
+  claim if succeeds { @count_follows_press(old self, press) }
 
   now = press.time
+  was_holding = @set.is_holding
+  response = @set.press(press.key, now)
+  if was_holding and not @set.is_holding { @release_countdown(now) }
 
-  // A reveal that a hold has kept back is due as soon as a key ends the hold.
-  @reveal_at = @reveal_at.map(due => max(due, now))
-
-  match @set.press(press.key, now) {
+  match response {
     :none_yet => {}
     :no_link(link) => @tell(air, now, :no_link(link), notice)
     :toggled_reveal => {
-      @reveal_at = none
+      @cancel_countdown()
       if @set.screen() is not none { @tell(air, now, :toggled_reveal, notice) }
     }
     :toggled_hold(page) => {

@@ -6,6 +6,13 @@ fn Session.start_countdown(edit self, now: Time) {
   @shown_at = proof_only(now)
 }
 
+fn Session.cancel_countdown(edit self) { @reveal_at = none }
+
+// A reveal that a hold has kept back is due as soon as a key ends the hold.
+fn Session.release_countdown(edit self, now: Time) {
+  @reveal_at = @reveal_at.map(due => max(due, now))
+}
+
 // Reveals the screen if that was due before this time, unless it's held. This is called ahead of
 // whatever happens next, so the receiver never has to wake, or stay on, to hear more for it.
 fn Session.reveal_before<E>(
@@ -51,6 +58,29 @@ spec fn Session.reveal_delay(self) -> Int? {
 // True if any countdown gives what's on the screen its full time there.
 spec fn Session.counts_in_full(self) -> Bool {
   if @reveal_at is some(due) { @reveal_delay() is some(delay) and due >= @shown_at + delay }
+}
+
+// A page that's ready starts the count afresh, and the reveal key cancels it. Other keys leave it
+// alone, unless they end a hold during which its time was up.
+spec fn Session.count_follows_press(self, earlier: Session, press: Press) -> Bool {
+  if earlier.set.asked_for(press.key, press.time) is some(page) and @is_showing(page) {
+    return @counts_from(press.time)
+  }
+
+  if press.key is :reveal_key { return @reveal_at is none }
+  ends_hold = earlier.set.is_holding and not @set.is_holding
+  is_overdue = earlier.reveal_at is some(due) and due < press.time
+  @shows_the_same_as(earlier)
+    and @reveal_at == if ends_hold and is_overdue { press.time } else { earlier.reveal_at }
+}
+
+// A change of screen starts the count afresh, and nothing else that's heard touches it.
+spec fn Session.count_follows_row(self, earlier: Session, time: Int) -> Bool {
+  if @set.screen()?.stamp != earlier.set.screen()?.stamp {
+    @counts_from(time)
+  } else {
+    @reveal_at == earlier.reveal_at and @shows_the_same_as(earlier)
+  }
 }
 
 // True if the screen is concealed, and its count, if it has one, runs from this time.
