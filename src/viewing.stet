@@ -176,32 +176,22 @@ fn Session.hear_next<E>(
   claim @tick == old @tick + 1
   claim @set.history == (old @set).history + [air.packet_in(turn, old @tick)]
 
-  // A change of screen is told once, with its packet's time. It's either the end of the wait, or a
-  // later edition or another subpage of the page being read.
+  // A change of screen is told once, with its packet's time.
+  spec shown = (old @set).screen()?.stamp
   claim if succeeds {
-    Session.tell.calls.size == Int(@set.screen()?.stamp != (old @set).screen()?.stamp)
+    Session.tell.calls.size == Int(@set.screen()?.stamp != shown)
   }
 
   claim before Session.tell(_, _, time, event, _) {
-    time == air.sent_at(old @tick) and match event {
-      :arrived(page, waited) => waited <= air.wait_limit(page)
-      :updated(now) => (old @set).screen()?.stamp is some(before)
-        and now.page == before.page
-        and now.edition > before.edition
-      :turned(now) => (old @set).screen()?.stamp is some(before)
-        and now.page == before.page
-        and now.edition == before.edition
-        and now.subpage != before.subpage
-      else => false
-    }
+    time == air.sent_at(old @tick) and is_change_of_screen(air, shown, event)
+  }
+
+  // Only the page that the viewer is waiting for can change a screen that's held.
+  claim if (old @set).is_holding and @set.screen()?.stamp != shown {
+    old @wait is some(wait) and @set.screen()?.stamp.page == wait.page
   }
 
   claim @count_follows_row(old self, air.sent_at(old @tick))
-
-  // Only the page that the viewer is waiting for can change a screen that's held.
-  claim if (old @set).is_holding and @set.screen()?.stamp != (old @set).screen()?.stamp {
-    old @wait is some(wait) and @set.screen()?.stamp.page == wait.page
-  }
 
   tick = @tick
   @tick += 1
@@ -218,21 +208,32 @@ fn Session.hear_next<E>(
 
   edition_before = @set.screen()?.stamp.edition
   if not @set.hear(heard) { return }
-  @add_screen_to_last_round()
 
   now = air.time_of(tick)
+  @add_screen_to_last_round()
   @start_countdown(now)
-  proof if old @wait is some(wait) {
-    transmitter.every_page_goes_by(air, wait.page, wait.since, tick)
-  }
-
   if @wait is some(wait) and @is_showing(wait.page) {
+    proof transmitter.every_page_goes_by(air, wait.page, wait.since, tick)
     @tell(air, now, :arrived(wait.page, now - wait.since), notice)
     @wait = none
   } else if heard.stamp.edition == edition_before {
     @tell(air, now, :turned(heard.stamp), notice)
   } else {
     @tell(air, now, :updated(heard.stamp), notice)
+  }
+}
+
+// True if this is the end of a wait, or a later edition or another subpage of the page being read.
+spec fn is_change_of_screen(air: Transmitter, shown: Stamp?, event: Event) -> Bool {
+  match event {
+    :arrived(page, waited) => waited <= air.wait_limit(page)
+    :updated(now) =>
+      shown is some(before) and now.page == before.page and now.edition > before.edition
+    :turned(now) => shown is some(before)
+      and now.page == before.page
+      and now.edition == before.edition
+      and now.subpage != before.subpage
+    else => false
   }
 }
 
@@ -254,23 +255,10 @@ fn Session.press<E>(
   claim @set.digits == receiver.digits_after((old @set).digits_at(press.time), press.key)
   claim if press.key is :digit(_) { @set.last_digit_at == press.time }
 
-  // A wait runs from the press that first dialed its page.
-  claim if succeeds and @wait is some(wait) {
-    if wait.page == (old @wait)?.page { wait == old @wait } else { wait.since == press.time }
-  }
-
-  // A dial is answered at once, unless it starts or joins a wait. So is a wait that it ends.
+  // What the key does is told at once, and the wait and the count each follow their own rule.
   claim before Session.tell(_, _, time, _, _) { time == press.time }
-  claim if succeeds and (old @set).asked_for(press.key, press.time) is some(page) {
-    @set.dialed == page
-      and (@wait?.page == page
-        or any Session.tell(_, _, _, event, _) returned _ { event is :ready(_) | :missing(_) })
-  }
-
-  claim if succeeds and old @wait is not none and @wait != old @wait {
-    any Session.tell(_, _, _, event, _) returned _ { event is :gave_up(_, _) }
-  }
-
+  claim if succeeds { @has_answered(old self, press) }
+  claim if succeeds { @wait_follows_press(old self, press) }
   claim if succeeds { @count_follows_press(old self, press) }
 
   now = press.time
@@ -289,23 +277,7 @@ fn Session.press<E>(
       @tell(air, now, if @set.is_holding { :held(page) } else { :released(page) }, notice)
     }
     :nothing_to_hold => @tell(air, now, :nothing_to_hold, notice)
-    :dialed(page) => {
-      if @wait?.page == page { return }  // Dialing it again doesn't restart the wait.
-      if @wait is some(wait) {
-        proof transmitter.every_page_goes_by(air, wait.page, wait.since, @tick)
-        @tell(air, now, :gave_up(wait.page, now - wait.since), notice)
-        @wait = none
-      }
-
-      if @is_showing(page) {
-        @start_countdown(now)
-        @tell(air, now, :ready(page), notice)
-      } else if air.has_page(page) {
-        @wait = Wait { page, since: now }
-      } else {
-        @tell(air, now, :missing(page), notice)
-      }
-    }
+    :dialed(page) => @answer_dial(air, page, now, notice)
   }
 }
 
