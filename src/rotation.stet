@@ -83,9 +83,9 @@ const spells_per_bookmark = 16
 pub fn Transmitter.next_change(self, stamp: Stamp, from: Tick) -> Tick? {
   claim if result is some(tick) { tick >= from }
 
-  if stamp.subpages == 1 { return @next_header(stamp.page, stamp.edition, from) }
+  if stamp.subpages == 1 { return @next_edition(stamp, from) }
   position = try @turns.get(stamp.page)?.page
-  header = try @next_header(stamp.page, none, from)
+  header = try @next_header(stamp.page, from)
   spell = @spell_at(position, header)
   if spell.stamp != stamp { header } else { @next_spell(position, spell)?.start }
 }
@@ -132,7 +132,7 @@ fn Transmitter.first_spell(self, position: Size) -> Spell {
   claim every tick in 0..result.start { not @timetable(position).has_header(tick) }
 
   page = @magazine.pages[position]
-  start = @next_header(page.number, none, 0) else panic("every page is in the loop")
+  start = @next_header(page.number, 0) else panic("every page is in the loop")
   proof waits_for_turn(@timetable(position), -1, start - 1)
   now = @time_of(start)
   Spell { start, stamp: first_subpage(page, now), since: now }
@@ -169,7 +169,7 @@ fn Transmitter.next_spell(self, position: Size, spell: Spell) -> Spell? {
   time_up = spell.since + page.dwell
   published = page.editions.get(edition + 1)?.from
   due = if subpages == 1 { try published } else { min(time_up, published else time_up) }
-  start = try @next_header(page.number, none, @tick_at(due))
+  start = try @next_header(page.number, @tick_at(due))
   now = @time_of(start)
   prove every header in spell.start..start {
     if turns.has_header(header) { spell.lasts_past(page, turns.sent_at(header)) }

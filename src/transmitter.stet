@@ -275,29 +275,35 @@ pub fn Transmitter.packet_in(self, turn: Turn, tick: Tick) -> Packet {
   Packet { stamp, row, bytes }
 }
 
-// Returns the first tick, from `from` on, that has the header of this page in a later edition than
-// `held`. Returns none if that never comes.
-pub fn Transmitter.next_header(self, number: PageNumber, held: Size?, from: Tick) -> Tick? {
+// Returns the first tick, from `from` on, that has the header of this page. Returns none if the
+// page isn't in the magazine.
+pub fn Transmitter.next_header(self, number: PageNumber, from: Tick) -> Tick? {
   claim if result is some(tick) { tick >= from and @starts_page(number, tick) }
 
-  // For a page that isn't held, no header is passed over.
-  claim if held is none {
-    every tick: Tick {
-      if tick >= from and @starts_page(number, tick) { result is some(first) and first <= tick }
-    }
+  // No header is passed over.
+  claim every tick: Tick {
+    if tick >= from and @starts_page(number, tick) { result is some(first) and first <= tick }
   }
 
   turns = try @turns.get(number)
-  var earliest = from
-  if held is some(edition) {
-    newer = try @magazine.pages[turns.page].editions.get(edition + 1)
-    earliest = max(earliest, @tick_at(newer.from))
-  }
+  @first_header_in(turns.in_loop, from)
+}
 
-  first_turn = earliest.ceil_div(packets_per_page)
+// Returns the first tick, from `from` on, that has the header of a later edition than this stamp's.
+// Returns none if that never comes.
+pub fn Transmitter.next_edition(self, stamp: Stamp, from: Tick) -> Tick? {
+  claim if result is some(tick) { tick >= from and @starts_page(stamp.page, tick) }
+
+  turns = try @turns.get(stamp.page)
+  newer = try @magazine.pages[turns.page].editions.get(stamp.edition + 1)
+  @first_header_in(turns.in_loop, max(from, @tick_at(newer.from)))
+}
+
+// Returns the first tick, from `from` on, that starts one of these turns of the loop.
+fn Transmitter.first_header_in(self, in_loop: [Size], from: Tick) -> Tick {
+  first_turn = from.ceil_div(packets_per_page)
   offset = first_turn % @order.size
-  next = turns.in_loop.get(turns.in_loop.partition_point(turn => turn < offset))
-    else (turns.in_loop[0] + @order.size)
+  next = in_loop.get(in_loop.partition_point(turn => turn < offset)) else (in_loop[0] + @order.size)
   (first_turn - offset + next) * packets_per_page
 }
 

@@ -109,14 +109,14 @@ fn expect_every_row(air: Transmitter, start: Tick) {
   expect sent.size == air.magazine.pages.size * 25
 }
 
-test "the next header is the one that a search finds" (
+test "the next header, and the next of a later edition, are the ones that a search finds" (
   station: Station,
   page: SamplePage,
-  held: u8?,
+  stored: u8?,
   start: u16,
 ) {
   air = station.on_air()
-  edition = held.map(n => Size(n % 3))
+  edition = stored.map(n => Size(n % 3))
   from = Int(start) % 2000
 
   // By the end, a whole loop has gone out since the third edition of any page.
@@ -130,5 +130,9 @@ test "the next header is the one that a search finds" (
     }
   }
 
-  expect air.next_header(page, edition, from) == expected
+  if edition is some(known) {
+    expect air.next_edition(Stamp { page, edition: known }, from) == expected
+  } else {
+    expect air.next_header(page, from) == expected
+  }
 }

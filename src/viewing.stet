@@ -151,9 +151,9 @@ fn Session.next_wanted(self, air: Transmitter, until: Tick) -> Tick {
 
 fn Session.next_wanted_of(self, air: Transmitter, page: PageNumber, stored: Stamp?) -> Tick? {
   if not @can_reach_screen(page) { return none }
-  stamp = stored else return air.next_header(page, none, @tick)
+  stamp = stored else return air.next_header(page, @tick)
   if @has_stopped_turning(stamp) {
-    air.next_header(page, stamp.edition, @tick)
+    air.next_edition(stamp, @tick)
   } else {
     air.next_change(stamp, @tick)
   }
