@@ -126,7 +126,7 @@ pub spec fn Receiver.awaited(self) -> PageNumber? {
   if @shown is some(slot) and @slots[slot]?.stamp.page == @dialed { none } else { @dialed }
 }
 
-// True if it has a whole edition of this page.
+// True if it has a whole subpage of this page.
 spec fn Receiver.stores(self, page: PageNumber) -> Bool {
   any slot in 0..room {
     @slots[slot] is some(sheet) and sheet.stamp.page == page and sheet.is_complete()

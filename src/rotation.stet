@@ -27,17 +27,17 @@ spec data Place { subpage: Int, subpages: Int, since: Int }
 
 // The rule of rotation, a tick at a time. Before its first turn, a page counts as having no
 // subpages.
-spec fn place_after(turns: Timetable, tick: Int) -> Place {
+spec fn place_after(timetable: Timetable, tick: Int) -> Place {
   claim result.subpage == 0 or 0 < result.subpage < result.subpages
 
   if tick < 0 { return Place { subpage: 0, subpages: 0, since: 0 } }
-  before = place_after(turns, tick - 1)
-  if not turns.has_header(tick) { return before }
+  before = place_after(timetable, tick - 1)
+  if not timetable.has_header(tick) { return before }
 
-  now = turns.sent_at(tick)
-  subpages = subpages_at(turns.page, now)
+  now = timetable.sent_at(tick)
+  subpages = subpages_at(timetable.page, now)
   if subpages != before.subpages { return Place { subpage: 0, subpages, since: now } }
-  if subpages == 1 or now - before.since < turns.page.dwell { return before }
+  if subpages == 1 or now - before.since < timetable.page.dwell { return before }
   Place {
     subpage: if before.subpage + 1 == subpages { 0 } else { before.subpage + 1 },
     subpages,
@@ -60,18 +60,18 @@ spec fn Spell.lasts_past(self, page: Page, time: Int) -> Bool {
 }
 
 // True if the page has a turn that starts at this tick, and the spell has what it should carry.
-spec fn Spell.has_turn(self, turns: Timetable, tick: Int) -> Bool {
-  turns.has_header(tick)
-    and @stamp.page == turns.page.number
-    and @stamp.edition < turns.page.editions.size
-    and @stamp.subpages == turns.page.editions[@stamp.edition].subpages.size
-    and @lasts_past(turns.page, turns.sent_at(tick))
-    and place_after(turns, tick)
+spec fn Spell.has_turn(self, timetable: Timetable, tick: Int) -> Bool {
+  timetable.has_header(tick)
+    and @stamp.page == timetable.page.number
+    and @stamp.edition < timetable.page.editions.size
+    and @stamp.subpages == timetable.page.editions[@stamp.edition].subpages.size
+    and @lasts_past(timetable.page, timetable.sent_at(tick))
+    and place_after(timetable, tick)
       == Place { subpage: @stamp.subpage, subpages: @stamp.subpages, since: @since }
 }
 
-spec fn are_spells(turns: Timetable, spells: [Spell]) -> Bool {
-  (every spell in spells { spell.has_turn(turns, spell.start) })
+spec fn are_spells(timetable: Timetable, spells: [Spell]) -> Bool {
+  (every spell in spells { spell.has_turn(timetable, spell.start) })
     and every i in 1..spells.size { spells[i - 1].start < spells[i].start }
 }
 
@@ -84,7 +84,7 @@ pub fn Transmitter.next_change(self, stamp: Stamp, from: Tick) -> Tick? {
   claim if result is some(tick) { tick >= from }
 
   if stamp.subpages == 1 { return @next_edition(stamp, from) }
-  position = try @turns.get(stamp.page)?.page
+  position = try @index.get(stamp.page)?.position
   header = try @next_header(stamp.page, from)
   spell = @spell_at(position, header)
   if spell.stamp != stamp { header } else { @next_spell(position, spell)?.start }
@@ -154,15 +154,15 @@ fn Transmitter.next_spell(self, position: Size, spell: Spell) -> Spell? {
   }
 
   page = @magazine.pages[position]
-  spec turns = @timetable(position)
+  spec timetable = @timetable(position)
   prove every tick: Tick {
     if tick >= spell.start
-        and turns.has_header(tick)
-        and spell.lasts_past(page, turns.sent_at(tick)) {
-      spell.has_turn(turns, tick)
+        and timetable.has_header(tick)
+        and spell.lasts_past(page, timetable.sent_at(tick)) {
+      spell.has_turn(timetable, tick)
     }
   } by {
-    spell_goes_on(turns, spell, tick)
+    spell_goes_on(timetable, spell, tick)
   }
 
   Stamp { edition, subpage, subpages, .. } = spell.stamp
@@ -172,16 +172,16 @@ fn Transmitter.next_spell(self, position: Size, spell: Spell) -> Spell? {
   start = try @next_header(page.number, @tick_at(due))
   now = @time_of(start)
   prove every header in spell.start..start {
-    if turns.has_header(header) { spell.lasts_past(page, turns.sent_at(header)) }
+    if timetable.has_header(header) { spell.lasts_past(page, timetable.sent_at(header)) }
   } by {
-    if turns.has_header(header) {
+    if timetable.has_header(header) {
       prove @starts_page(page.number, header)
-      prove turns.sent_at(spell.start) <= turns.sent_at(header) < due
+      prove timetable.sent_at(spell.start) <= timetable.sent_at(header) < due
     }
   }
 
   // No turn before `start` was due for a change, so the rotation is where this spell left it.
-  proof spell_goes_on(turns, spell, start - 1)
+  proof spell_goes_on(timetable, spell, start - 1)
 
   fresh = first_subpage(page, now)
   if fresh.subpages != subpages { return Spell { start, stamp: fresh, since: now } }

@@ -12,7 +12,8 @@ pub type Spare = Int where 0 <= it <= 100_000
 // A page's pass goes from 0 to this in one loop.
 const loop_span = 1 << 40
 
-data Turn { pass: Int, page: Size }
+// A turn that's yet to get its place in the loop, which goes in order of pass.
+data PlannedTurn { pass: Int, page: Size }
 
 // Returns the page that each turn of the loop sends.
 pub fn plan(popularity: [Popularity], spare: Spare) -> List<Size> {
@@ -110,7 +111,7 @@ fn spread(repeats: [Size]) -> List<Size> {
   claim result.size == repeats.size + repeats.sum()
   claim if result.size <= longest_loop { is_spread(result) }
 
-  var turns = List<Turn>()
+  var turns = List<PlannedTurn>()
   for page in 0..repeats.size {
     invariant turns.size == page + repeats[..page].sum()
     invariant every turn in turns { turn.page < page }
@@ -122,7 +123,7 @@ fn spread(repeats: [Size]) -> List<Size> {
 
     stride = loop_span / (repeats[page] + 1)
     var pass = first_pass(repeats, page, stride)
-    turns.push(Turn { pass, page })
+    turns.push(PlannedTurn { pass, page })
     for added in 0..repeats[page] {
       invariant turns.size == page + repeats[..page].sum() + added + 1
       invariant every turn in turns { turn.page <= page }
@@ -137,7 +138,7 @@ fn spread(repeats: [Size]) -> List<Size> {
       }
 
       pass += stride
-      turns.push(Turn { pass, page })
+      turns.push(PlannedTurn { pass, page })
     }
   }
 

@@ -22,12 +22,12 @@ pub type Transmitter {
   pub readonly magazine: Magazine,
   pub readonly order: List<Size>,  // The position in the magazine of each turn's page.
   pub readonly rows_per_frame: RowsPerFrame,
-  turns: Map<PageNumber, Turns>,
+  index: Map<PageNumber, Listing>,
   bookmarks: List<List<Spell>> = [],  // For each page of the magazine.
 }
   // The loop has every page of the magazine in it.
-  claim every page in 0..@magazine.pages.size { @order.has(page) }
-  claim every page in @order { page < @magazine.pages.size }
+  claim every position in 0..@magazine.pages.size { @order.has(position) }
+  claim every position in @order { position < @magazine.pages.size }
 
   // A page is never sent less often than a less popular one.
   claim every a, one in @magazine.pages {
@@ -39,7 +39,7 @@ pub type Transmitter {
   // A page's repeats are spread around the loop.
   claim schedule.is_spread(@order)
 
-  claim is_index(@turns, @magazine.pages, @order)
+  claim is_index(@index, @magazine.pages, @order)
 
   // A page's bookmarks are in order, and each has what the rule of rotation gives.
   claim @bookmarks.size <= @magazine.pages.size and every position, spells in @bookmarks {
@@ -55,19 +55,21 @@ pub type Transmitter {
   }
 
 // A page's position in the magazine, and its turns in one loop, from first to last.
-data Turns { page: Size, in_loop: List<Size> }
+data Listing { position: Size, turns: List<Size> }
 
 // True if `index` lists each of these turns under its page's number, in order, and nothing else.
-spec fn is_index(index: Map<PageNumber, Turns>, pages: [Page], order: [Size]) -> Bool {
-  (every number, turns in index {
-    turns.page < pages.size
-      and pages[turns.page].number == number
-      and turns.in_loop.size > 0
-      and (every turn in turns.in_loop { turn < order.size and order[turn] == turns.page })
-      and every i in 1..turns.in_loop.size { turns.in_loop[i - 1] < turns.in_loop[i] }
+spec fn is_index(index: Map<PageNumber, Listing>, pages: [Page], order: [Size]) -> Bool {
+  (every number, listing in index {
+    listing.position < pages.size
+      and pages[listing.position].number == number
+      and listing.turns.size > 0
+      and (every turn in listing.turns { turn < order.size and order[turn] == listing.position })
+      and every i in 1..listing.turns.size { listing.turns[i - 1] < listing.turns[i] }
   })
-    and every turn, page in order {
-      page < pages.size and index.get(pages[page].number) is some(turns) and turns.in_loop.has(turn)
+    and every turn, position in order {
+      position < pages.size
+        and index.get(pages[position].number) is some(listing)
+        and listing.turns.has(turn)
     }
 }
 
@@ -85,15 +87,17 @@ pub fn Transmitter.new(
   prove every i, page in magazine.pages { page.number >= 100 + i }
   prove magazine.pages.size <= 800
   order = schedule.plan(magazine.pages.map(page => page.popularity), spare)
-  var turns = Map<PageNumber, Turns>()
-  for turn, page in order {
-    invariant is_index(turns, magazine.pages, order[..turn])
+  var index = Map<PageNumber, Listing>()
+  for turn, position in order {
+    invariant is_index(index, magazine.pages, order[..turn])
 
-    turns.get_or_insert(magazine.pages[page].number, Turns { page, in_loop: [] }).in_loop.push(turn)
+    number = magazine.pages[position].number
+    index.get_or_insert(number, Listing { position, turns: [] }).turns.push(turn)
   }
 
-  var air = Transmitter { magazine, order, rows_per_frame, turns }
-  air.bookmarks = List.filled_by(air.magazine.pages.size, page => air.bookmark(page, last_press))
+  var air = Transmitter { magazine, order, rows_per_frame, index }
+  air.bookmarks =
+    List.filled_by(air.magazine.pages.size, position => air.bookmark(position, last_press))
   air
 }
 
@@ -123,13 +127,13 @@ pub proof fn rows_fit_between_frames(air: Transmitter, start: Time, tick: Tick) 
 pub fn Transmitter.has_page(self, number: PageNumber) -> Bool {
   claim result == @magazine.pages.any(page => page.number == number)
 
-  @turns.has(number)
+  @index.has(number)
 }
 
 // Returns which turns of the loop send a page, from first to last.
 pub fn Transmitter.turns_of(self, number: PageNumber) -> [Size] {
-  turns = @turns.get(number) else return []
-  turns.in_loop
+  listing = @index.get(number) else return []
+  listing.turns
 }
 
 // Returns a time that no viewer of this page waits longer than. The worst case is to dial just
@@ -165,7 +169,9 @@ pub spec fn Transmitter.has_gone_by(self, number: PageNumber, since: Int, tick: 
 // One loop and one turn, rounded up to whole frames.
 pub spec fn Transmitter.loop_and_turn(self) -> Int { @time_for(@order.size + 1) }
 
-spec fn Transmitter.time_for(self, turns: Int) -> Int { (25 * turns).ceil_div(@rows_per_frame) * 4 }
+spec fn Transmitter.time_for(self, turn_count: Int) -> Int {
+  (25 * turn_count).ceil_div(@rows_per_frame) * 4
+}
 
 // From any moment on, a loop and a turn is long enough for any page of the magazine to go by.
 pub proof fn every_page_goes_by(air: Transmitter, number: PageNumber, since: Time, tick: Int) {
@@ -176,8 +182,8 @@ pub proof fn every_page_goes_by(air: Transmitter, number: PageNumber, since: Tim
 }
 
 // This is rounded up to whole frames.
-pub fn Transmitter.duration_of(self, turns: Size) -> Time {
-  (turns * packets_per_page).ceil_div(@rows_per_frame) * frame_time
+pub fn Transmitter.duration_of(self, turn_count: Size) -> Time {
+  (turn_count * packets_per_page).ceil_div(@rows_per_frame) * frame_time
 }
 
 // The page whose turn this tick is in.
@@ -285,8 +291,8 @@ pub fn Transmitter.next_header(self, number: PageNumber, from: Tick) -> Tick? {
     if tick >= from and @starts_page(number, tick) { result is some(first) and first <= tick }
   }
 
-  turns = try @turns.get(number)
-  @first_header_in(turns.in_loop, from)
+  listing = try @index.get(number)
+  @first_header_in(listing.turns, from)
 }
 
 // Returns the first tick, from `from` on, that has the header of a later edition than this stamp's.
@@ -294,16 +300,16 @@ pub fn Transmitter.next_header(self, number: PageNumber, from: Tick) -> Tick? {
 pub fn Transmitter.next_edition(self, stamp: Stamp, from: Tick) -> Tick? {
   claim if result is some(tick) { tick >= from and @starts_page(stamp.page, tick) }
 
-  turns = try @turns.get(stamp.page)
-  newer = try @magazine.pages[turns.page].editions.get(stamp.edition + 1)
-  @first_header_in(turns.in_loop, max(from, @tick_at(newer.from)))
+  listing = try @index.get(stamp.page)
+  newer = try @magazine.pages[listing.position].editions.get(stamp.edition + 1)
+  @first_header_in(listing.turns, max(from, @tick_at(newer.from)))
 }
 
 // Returns the first tick, from `from` on, that starts one of these turns of the loop.
-fn Transmitter.first_header_in(self, in_loop: [Size], from: Tick) -> Tick {
+fn Transmitter.first_header_in(self, turns: [Size], from: Tick) -> Tick {
   first_turn = from.ceil_div(packets_per_page)
   offset = first_turn % @order.size
-  next = in_loop.get(in_loop.partition_point(turn => turn < offset)) else (in_loop[0] + @order.size)
+  next = turns.get(turns.partition_point(turn => turn < offset)) else (turns[0] + @order.size)
   (first_turn - offset + next) * packets_per_page
 }
 

@@ -24,8 +24,8 @@ pub proof fn subpages_go_in_order(
     next.subpage == 0
   }
 
-  turns = air.timetable(air.order[at / 25 % air.order.size])
-  waits_for_turn(turns, at, next_at - 1)
+  timetable = air.timetable(air.order[at / 25 % air.order.size])
+  waits_for_turn(timetable, at, next_at - 1)
 }
 
 // A subpage whose first turn begins at `first` is in every turn of its page until its time is up,
@@ -49,10 +49,10 @@ pub proof fn subpage_has_its_time(
 
   claim later.subpage == one.subpage
 
-  turns = air.timetable(air.order[first / 25 % air.order.size])
-  prove air.order[later_at / 25 % air.order.size] == turns.position
+  timetable = air.timetable(air.order[first / 25 % air.order.size])
+  prove air.order[later_at / 25 % air.order.size] == timetable.position
   time_starts(air, one, first)
-  stays_in_time(turns, first, later_at)
+  stays_in_time(timetable, first, later_at)
 }
 
 // A subpage comes onto a screen with its turn's last row. From then until the last row of any other
@@ -93,57 +93,60 @@ spec fn is_first_turn(air: Transmitter, stamp: Stamp, start: Int) -> Bool {
   }
 }
 
-proof fn waits_for_turn(turns: Timetable, from: Int, to: Int) {
-  require from <= to, every tick in from + 1..to + 1 { not turns.has_header(tick) }
-  claim place_after(turns, to) == place_after(turns, from)
+proof fn waits_for_turn(timetable: Timetable, from: Int, to: Int) {
+  require from <= to, every tick in from + 1..to + 1 { not timetable.has_header(tick) }
+  claim place_after(timetable, to) == place_after(timetable, from)
   decreases to - from
 
-  if from < to { waits_for_turn(turns, from, to - 1) }
+  if from < to { waits_for_turn(timetable, from, to - 1) }
 }
 
-proof fn spell_goes_on(turns: Timetable, spell: Spell, tick: Int) {
-  require spell.has_turn(turns, spell.start) and tick >= spell.start
+proof fn spell_goes_on(timetable: Timetable, spell: Spell, tick: Int) {
+  require spell.has_turn(timetable, spell.start) and tick >= spell.start
   require every header in spell.start..tick + 1 {
-    if turns.has_header(header) { spell.lasts_past(turns.page, turns.sent_at(header)) }
+    if timetable.has_header(header) { spell.lasts_past(timetable.page, timetable.sent_at(header)) }
   }
 
-  claim place_after(turns, tick) == place_after(turns, spell.start)
+  claim place_after(timetable, tick) == place_after(timetable, spell.start)
 
-  if tick > spell.start { spell_goes_on(turns, spell, tick - 1) }
+  if tick > spell.start { spell_goes_on(timetable, spell, tick - 1) }
 }
 
 proof fn time_starts(air: Transmitter, stamp: Stamp, first: Tick) {
-  spec turns = air.timetable(air.order[first / 25 % air.order.size])
+  spec timetable = air.timetable(air.order[first / 25 % air.order.size])
 
   require air.sends(stamp, first) and is_first_turn(air, stamp, first)
 
-  claim place_after(turns, first).since == air.sent_at(first)
+  claim place_after(timetable, first).since == air.sent_at(first)
 
-  prove every tick in 0..first { turns.has_header(tick) == air.starts_page(stamp.page, tick) }
+  prove every tick in 0..first {
+    timetable.has_header(tick) == air.starts_page(stamp.page, tick)
+  }
+
   prove every at in -1..first {
-    if every tick in at + 1..first { not turns.has_header(tick) } {
-      place_after(turns, first - 1) == place_after(turns, at)
+    if every tick in at + 1..first { not timetable.has_header(tick) } {
+      place_after(timetable, first - 1) == place_after(timetable, at)
     }
   } by {
-    if every tick in at + 1..first { not turns.has_header(tick) } {
-      waits_for_turn(turns, at, first - 1)
+    if every tick in at + 1..first { not timetable.has_header(tick) } {
+      waits_for_turn(timetable, at, first - 1)
     }
   }
 
-  prove place_after(turns, -1).subpages == 0
+  prove place_after(timetable, -1).subpages == 0
 }
 
-proof fn stays_in_time(turns: Timetable, first: Int, tick: Int) {
-  spec place = place_after(turns, first)
+proof fn stays_in_time(timetable: Timetable, first: Int, tick: Int) {
+  spec place = place_after(timetable, first)
 
-  require 0 <= first <= tick and turns.sent_at(tick) - place.since < turns.page.dwell
+  require 0 <= first <= tick and timetable.sent_at(tick) - place.since < timetable.page.dwell
   require every header in first..tick + 1 {
-    if turns.has_header(header) {
-      subpages_at(turns.page, turns.sent_at(header)) == place.subpages
+    if timetable.has_header(header) {
+      subpages_at(timetable.page, timetable.sent_at(header)) == place.subpages
     }
   }
 
-  claim place_after(turns, tick) == place
+  claim place_after(timetable, tick) == place
 
-  if tick > first { stays_in_time(turns, first, tick - 1) }
+  if tick > first { stays_in_time(timetable, first, tick - 1) }
 }

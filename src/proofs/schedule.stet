@@ -11,8 +11,11 @@ const longest_loop = 100_800
 // Each turn's stride is rounded down, which adds at most this, over `loop_span`, to a count.
 const rounding = 1 << 17
 
-spec fn count_for(turns: [Turn], page: Int) -> Int { turns.count(turn => turn.page == page) }
-spec fn count_before(turns: [Turn], mark: Int) -> Int { turns.count(turn => turn.pass < mark) }
+spec fn count_for(turns: [PlannedTurn], page: Int) -> Int { turns.count(turn => turn.page == page) }
+
+spec fn count_before(turns: [PlannedTurn], mark: Int) -> Int {
+  turns.count(turn => turn.pass < mark)
+}
 
 spec fn stride_for(repeats: Size) -> Int { loop_span / (repeats + 1) }
 
@@ -26,11 +29,11 @@ spec fn pass_of(repeats: [Size], page: Int, k: Int) -> Int {
   stride * (2 * rank + 1) / (2 * max(peers_with(repeats, count), 1)) + k * stride
 }
 
-spec fn has_turn(turns: [Turn], page: Int, pass: Int) -> Bool {
+spec fn has_turn(turns: [PlannedTurn], page: Int, pass: Int) -> Bool {
   turns.any(turn => turn.page == page and turn.pass == pass)
 }
 
-spec fn has_turns_of(turns: [Turn], repeats: [Size], pages: Int) -> Bool {
+spec fn has_turns_of(turns: [PlannedTurn], repeats: [Size], pages: Int) -> Bool {
   every page in 0..min(pages, repeats.size) {
     every k in 0..repeats[page] + 1 { has_turn(turns, page, pass_of(repeats, page, k)) }
   }
@@ -165,7 +168,7 @@ proof fn group_adds_its_turns(repeats: [Size], count: Int) {
 }
 
 // True if these are all the pages' turns, in order of their passes.
-spec fn is_loop_of(turns: [Turn], repeats: [Size]) -> Bool {
+spec fn is_loop_of(turns: [PlannedTurn], repeats: [Size]) -> Bool {
   turns.size == repeats.size + repeats.sum()
     and turns.size <= longest_loop
     and turns.sorted((a, b) => a.pass < b.pass)
@@ -175,7 +178,7 @@ spec fn is_loop_of(turns: [Turn], repeats: [Size]) -> Bool {
     }
 }
 
-proof fn loop_keeps_pace(repeats: [Size], turns: [Turn], mark: Int) {
+proof fn loop_keeps_pace(repeats: [Size], turns: [PlannedTurn], mark: Int) {
   require is_loop_of(turns, repeats), 0 <= mark <= loop_span
 
   spec slack = groups_under(repeats, turns.size) * (loop_span / 2)
@@ -191,11 +194,11 @@ proof fn loop_keeps_pace(repeats: [Size], turns: [Turn], mark: Int) {
   groups_keep_pace(repeats, turns.size, mark)
 }
 
-spec fn place_of(turns: [Turn], page: Int, pass: Int) -> Int {
+spec fn place_of(turns: [PlannedTurn], page: Int, pass: Int) -> Int {
   turns.find_where(turn => turn.page == page and turn.pass == pass) else 0
 }
 
-proof fn turn_keeps_pace(repeats: [Size], turns: [Turn], page: Int, k: Int) {
+proof fn turn_keeps_pace(repeats: [Size], turns: [PlannedTurn], page: Int, k: Int) {
   require is_loop_of(turns, repeats), 0 <= page < repeats.size, 0 <= k <= repeats[page]
 
   spec pass = pass_of(repeats, page, k)
@@ -214,7 +217,13 @@ proof fn turn_keeps_pace(repeats: [Size], turns: [Turn], page: Int, k: Int) {
   loop_keeps_pace(repeats, turns, pass + 1)
 }
 
-proof fn page_is_spread(repeats: [Size], turns: [Turn], order: [Size], page: Size, from: Int) {
+proof fn page_is_spread(
+  repeats: [Size],
+  turns: [PlannedTurn],
+  order: [Size],
+  page: Size,
+  from: Int,
+) {
   require is_loop_of(turns, repeats), order == turns.map(turn => turn.page)
   require page < repeats.size, 0 <= from < order.size
 
@@ -245,7 +254,7 @@ proof fn page_is_spread(repeats: [Size], turns: [Turn], order: [Size], page: Siz
 }
 
 // Finds the turn of a page that's at `from` or after it, where the one before it isn't.
-spec fn turn_across(repeats: [Size], turns: [Turn], page: Int, k: Int, from: Int) -> Int {
+spec fn turn_across(repeats: [Size], turns: [PlannedTurn], page: Int, k: Int, from: Int) -> Int {
   require k >= 0
   require place_of(turns, page, pass_of(repeats, page, 0))
     < from
@@ -260,7 +269,7 @@ spec fn turn_across(repeats: [Size], turns: [Turn], page: Int, k: Int, from: Int
   turn_across(repeats, turns, page, k - 1, from)
 }
 
-proof fn sorted_turns_are_spread(repeats: [Size], turns: [Turn], order: [Size]) {
+proof fn sorted_turns_are_spread(repeats: [Size], turns: [PlannedTurn], order: [Size]) {
   require is_loop_of(turns, repeats), order == turns.map(turn => turn.page)
   require every page in order { page < repeats.size }
   require every page in 0..repeats.size { order.count_of(page) == repeats[page] + 1 }
