@@ -56,9 +56,6 @@ data Desk {
 
 data Draft { popularity: Popularity, dwell: Dwell, editions: List<Edition> }
 
-// The latest time for a press or an edition, in a script that has subpages.
-const week: Time = 60_480_000
-
 const default_dwell: Dwell = 800
 const blank_body: Body = [codes.blank_row; body_rows]
 
@@ -70,28 +67,19 @@ type Parser {
   viewers: List<Viewer> = [],
   section: Section = :top,
   is_after_picture_line: Bool = false,  // The line before was a `picture` line or a line of pixels.
-  has_subpages: Bool = false,
-  latest: Time = 0,  // The time of the latest press or edition.
+  line_number: Size = 0,
+  week_limit: WeekLimit = WeekLimit {},
 }
 
 pub fn parse(input: [u8]) -> Script fails Mistake {
-  var parser = Parser {}, number = 0
-  var first_late_line: Size? = none
+  var parser = Parser {}
   for line in (input.strip_prefix("\u{feff}") else input).split('\n') {
-    number += 1
     parser.read_line(line) catch e {
-      message = match e {
-        Problem(problem) => problem.message
-        markup.Problem(problem) => problem.message
+      fail match e {
+        Problem(problem) => Mistake { line: parser.line_number, message: problem.message }
+        markup.Problem(problem) => Mistake { line: parser.line_number, message: problem.message }
+        LateLine(late) => Mistake { line: late.number, message: Problem.after_week.message }
       }
-
-      fail Mistake { line: number, message }
-    }
-
-    // The `next` that makes a late line a mistake may come before it or after it.
-    if parser.latest > week and first_late_line is none { first_late_line = number }
-    if parser.has_subpages and first_late_line is some(late) {
-      fail Mistake { line: late, message: Problem.after_week.message }
     }
   }
 
@@ -111,6 +99,7 @@ pub fn parse(input: [u8]) -> Script fails Mistake {
 }
 
 fn Parser.read_line(edit self, bytes: [u8]) {
+  @line_number += 1
   line = bytes.trim().utf8() else fail Problem.not_utf8
 
   // Pixels that have lost their colon could pass for a comment, so they're looked for first.
@@ -134,7 +123,7 @@ fn Parser.read_line(edit self, bytes: [u8]) {
       :viewer if line[0].is_digit() => {
         time = parse_time(word)
         @viewers[@viewers.size - 1].add_presses(time, rest)
-        @latest = max(@latest, time)
+        @week_limit.note_time(time, @line_number)
       }
       else => fail if word == "reveal" { Problem.stray_reveal } else { Problem.unknown_line }
     }
@@ -185,7 +174,7 @@ fn Parser.add_edition(edit self, page: PageNumber, from: Time) {
   if from <= before.from { fail Problem.early_edition }
   links = before.links
   draft.editions.push(Edition { from, subpages: [blank_body], links })
-  @latest = max(@latest, from)
+  @week_limit.note_time(from, @line_number)
 }
 
 fn Parser.start_subpage(edit self) {
@@ -194,7 +183,7 @@ fn Parser.start_subpage(edit self) {
   edit edition = draft.editions[draft.editions.size - 1]
   if edition.subpages.size == max_subpages { fail Problem.too_many_nexts }
   edition.subpages.push(blank_body)
-  @has_subpages = true
+  @week_limit.note_subpage()
   @section = :page(Desk { page })
 }
 
@@ -255,6 +244,29 @@ fn Viewer.add_presses(edit self, time: Time, keys: Str) {
       @presses.push(Press { time, key: parse_named_key(word) })
     }
   }
+}
+
+// In a script that has subpages, no press or edition can be later than a week. The `next` may come
+// before the late line or after it, so the mistake is found when the second of them is read.
+data WeekLimit { has_subpages: Bool = false, first_late_line: LateLine? = none }
+
+data LateLine { number: Size }
+
+const week: Time = 60_480_000
+
+fn WeekLimit.note_time(edit self, time: Time, line_number: Size) {
+  if time <= week or @first_late_line is not none { return }
+  @first_late_line = LateLine { number: line_number }
+  @enforce()
+}
+
+fn WeekLimit.note_subpage(edit self) {
+  @has_subpages = true
+  @enforce()
+}
+
+fn WeekLimit.enforce(self) {
+  if @has_subpages and @first_late_line is some(late) { fail late }
 }
 
 fn parse_named_key(word: Str) -> Key {
