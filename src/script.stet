@@ -44,7 +44,14 @@ table Problem      | message: Str {
   early_press      | "a viewer's presses have to be in order of time"
 }
 
-data Picture { margin: List<u8>, lines_drawn: Size = 0 }
+// A line without the blanks at its ends, and the same split after its first word.
+data Line { number: Size, text: Str, word: Str, rest: Str }
+
+data Picture {
+  margin: List<u8>,
+  last_line_number: Size,  // That of its latest line of pixels, or else of its `picture` line.
+  lines_drawn: Size = 0,
+}
 
 // The subpage that's being written, which is the last one of its page's last edition.
 data Desk {
@@ -66,7 +73,6 @@ type Parser {
   drafts: Map<PageNumber, Draft> = Map(),
   viewers: List<Viewer> = [],
   section: Section = :top,
-  is_after_picture_line: Bool = false,  // The line before was a `picture` line or a line of pixels.
   line_number: Size = 0,
   week_limit: WeekLimit = WeekLimit {},
 }
@@ -100,16 +106,14 @@ pub fn parse(input: [u8]) -> Script fails Mistake {
 
 fn Parser.read_line(edit self, bytes: [u8]) {
   @line_number += 1
-  line = bytes.trim().utf8() else fail Problem.not_utf8
+  text = bytes.trim().utf8() else fail Problem.not_utf8
 
   // Pixels that have lost their colon could pass for a comment, so they're looked for first.
-  could_be_pixels = replace(edit @is_after_picture_line, false)
-  if could_be_pixels and is_bare_pixels(line) { fail Problem.no_colon }
-  if line.is_empty() or line.starts_with("#") { return }
+  if @is_directly_under_picture() and is_bare_pixels(text) { fail Problem.no_colon }
+  if text.is_empty() or text.starts_with("#") { return }
 
-  word = line[..line.find_in(blanks) else line.size]
-  @is_after_picture_line = word == "picture" or line.starts_with(":")
-  rest = line[word.size..].trim_start()
+  word = text[..text.find_in(blanks) else text.size]
+  rest = text[word.size..].trim_start()
   match word {
     "station" => @name_station(rest)
     "page" => @start_page(rest)
@@ -117,10 +121,10 @@ fn Parser.read_line(edit self, bytes: [u8]) {
     "next" if rest.is_empty() => @start_subpage()
     else => match edit @section {
       :page(desk) => {
-        edit draft = @drafts.get(desk.page) else panic("the desk's page has a draft")
-        desk.read_line(edit draft.editions[draft.editions.size - 1], line, word, rest)
+        line = Line { number: @line_number, text, word, rest }
+        desk.read_line(edit last_edition(edit @drafts, desk.page), line)
       }
-      :viewer if line[0].is_digit() => {
+      :viewer if text[0].is_digit() => {
         time = parse_time(word)
         @viewers[@viewers.size - 1].add_presses(time, rest)
         @week_limit.note_time(time, @line_number)
@@ -131,6 +135,10 @@ fn Parser.read_line(edit self, bytes: [u8]) {
 }
 
 const blanks = ascii_set(" \t")
+
+fn Parser.is_directly_under_picture(self) -> Bool {
+  @section is :page(desk) and desk.picture?.last_line_number == @line_number - 1
+}
 
 fn is_bare_pixels(line: Str) -> Bool { not line.is_empty() and line.bytes.all(markup.is_pixel) }
 
@@ -179,27 +187,31 @@ fn Parser.add_edition(edit self, page: PageNumber, from: Time) {
 
 fn Parser.start_subpage(edit self) {
   :page(Desk { page, .. }) = @section else fail Problem.stray_next
-  edit draft = @drafts.get(page) else panic("the desk's page has a draft")
-  edit edition = draft.editions[draft.editions.size - 1]
+  edit edition = last_edition(edit @drafts, page)
   if edition.subpages.size == max_subpages { fail Problem.too_many_nexts }
   edition.subpages.push(blank_body)
   @week_limit.note_subpage()
   @section = :page(Desk { page })
 }
 
-fn Desk.read_line(edit self, edit edition: Edition, line: Str, word: Str, rest: Str) {
+fn last_edition(drafts: Map<PageNumber, Draft>, page: PageNumber) -> edit Edition {
+  edit draft = drafts.get(page) else panic("the desk's page has a draft")
+  draft.editions[draft.editions.size - 1]
+}
+
+fn Desk.read_line(edit self, edit edition: Edition, line: Line) {
   last = edition.subpages.size - 1
-  if line.strip_prefix("|") is some(text) {
+  if line.text.strip_prefix("|") is some(text) {
     @picture = none
     @add_row(edit edition.subpages[last], markup.to_bytes(text))
-  } else if line.strip_prefix(":") is some(pixels) {
-    @add_pixels(edit edition.subpages[last], pixels)
-  } else if word == "picture" {
-    @picture = Picture { margin: markup.picture_margin(rest) }
-  } else if word == "links" {
-    edition.links = parse_links(rest)
-  } else if word == "reveal" {
-    edition.reveal_delay = parse_reveal_delay(rest)
+  } else if line.text.strip_prefix(":") is some(pixels) {
+    @add_pixels(edit edition.subpages[last], pixels, line.number)
+  } else if line.word == "picture" {
+    @picture = Picture { margin: markup.picture_margin(line.rest), last_line_number: line.number }
+  } else if line.word == "links" {
+    edition.links = parse_links(line.rest)
+  } else if line.word == "reveal" {
+    edition.reveal_delay = parse_reveal_delay(line.rest)
   } else {
     fail Problem.unknown_line
   }
@@ -213,7 +225,7 @@ fn Desk.add_row(edit self, edit body: Body, bytes: [u8]) {
   @is_next_covered = not @is_next_covered and screen.is_tall(row)
 }
 
-fn Desk.add_pixels(edit self, edit body: Body, pixels: Str) {
+fn Desk.add_pixels(edit self, edit body: Body, pixels: Str, line_number: Size) {
   picture = @picture else fail Problem.no_picture
   line = picture.lines_drawn % 3
   if line == 0 {
@@ -222,7 +234,11 @@ fn Desk.add_pixels(edit self, edit body: Body, pixels: Str) {
   }
 
   markup.draw_pixels(edit body[@rows_used - 1], picture.margin.size, line, pixels)
-  @picture = Picture { ..picture, lines_drawn: picture.lines_drawn + 1 }
+  @picture = Picture {
+    ..picture,
+    last_line_number: line_number,
+    lines_drawn: picture.lines_drawn + 1,
+  }
 }
 
 fn Parser.start_viewer(edit self, name: Str) {
