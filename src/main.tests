@@ -1,5 +1,5 @@
 // These tests run the real main on a simulated machine.
-import server/scenarios { CommandResult, run_command, start_command, write_file }
+import server/scenarios { CommandResult, run_command, start_command }
 
 const station = """
   station TV
@@ -22,12 +22,50 @@ const station = """
   1 101
   """
 
-fn with_tool(scene: fn()) {
-  scenarios.run(main, autostart: false, files: [("in", station)], scene)
+// With these options, the pages go in order, at the usual four rows a frame.
+pub const in_order = "--repeats 0 --rows 4"
+
+// With these, they go in order and take a second each.
+pub const slowly = "--repeats 0 --rows 1"
+
+// Runs the tool once, on a new machine. `input` is its standard input, and `file` is saved as "in".
+pub fn run_tool(arguments: Str, input: [u8] = [], file: [u8] = []) -> CommandResult {
+  var result = CommandResult {}
+  scenarios.run(main, autostart: false, files: [("in", file)], () => {
+    result = run_command(arguments, input: input)
+  })
+
+  result
 }
 
-// With these options, the pages go in order and take a second each.
-const slowly = "--rows 1 --repeats 0"
+pub fn expect_waits(input: Str, expected: Str, options: Str = slowly) {
+  expect run_tool("--show waits {options}", input) == CommandResult { stdout: expected }
+}
+
+pub fn expect_mistake(input: Str, message: Str, options: Str = "") {
+  expect run_tool(options, input) == CommandResult { exit_code: 1, stderr: "carousel: {message}\n" }
+}
+
+// What one viewer is told about these presses, without their name or the summary.
+pub fn captions(pages: Str, presses: Str, options: Str = slowly) -> List<Text> {
+  result = run_tool("--show waits {options}", "{pages}viewer Ann\n{presses}")
+  expect result.exit_code == 0 and result.stderr == ""
+  result.stdout.cut_text("\n\n").0.lines()[1..].map(line => "{line}")
+}
+
+pub fn blank_pages(numbers: [Int]) -> Text { numbers.map(number => "page {number}\n").join("") }
+
+// A screen as `--plain` draws it, with blank rows under the ones that are given.
+pub fn plain_screen(header: Str, rows: [Str]) -> Text {
+  top = "|{header}|\n" + rows.map(row => "|{row.pad_end(40)}|\n").join("")
+  top + "|{" ".repeat(40)}|\n".repeat(23 - rows.size) + "\n"
+}
+
+// The captions that follow page 300's arrival at 0.96s. It's due to reveal itself at 2.96s.
+fn after_quiz_arrives(presses: Str) -> List<Text> {
+  pages = "page 300\nreveal 2\n" + blank_pages([400, 500, 600, 700, 800])
+  copy captions(pages, "0 300\n{presses}")[1..]
+}
 
 test "each viewer's waits, worked by hand" with scenarios {
   expected = """
@@ -48,10 +86,8 @@ test "each viewer's waits, worked by hand" with scenarios {
     Bob         1      0        1   1.46s    0.96s
 
     """
-  with_tool(() => {
-    expect run_command("in --show waits {slowly}") == CommandResult { stdout: expected }
-    expect run_command("--show waits {slowly}", input: station).stdout == expected
-  })
+  expect run_tool("in --show waits {slowly}", file: station) == CommandResult { stdout: expected }
+  expect run_tool("--show waits {slowly}", station).stdout == expected
 }
 
 test "the schedule gives the popular page every other turn" with scenarios {
@@ -68,16 +104,8 @@ test "the schedule gives the popular page every other turn" with scenarios {
 
     """
   input = "page 100 popularity 90\npage 101\npage 102 popularity 0\npage 103"
-  with_tool(() => {
-    expect run_command("--show schedule --repeats 2 --rows 5", input: input)
-      == CommandResult { stdout: expected }
-  })
-}
-
-// A screen as `--plain` draws it, with blank rows under the ones that are given.
-fn plain_screen(header: Str, rows: [Str]) -> Text {
-  top = "|{header}|\n" + rows.map(row => "|{row.pad_end(40)}|\n").join("")
-  top + "|{" ".repeat(40)}|\n".repeat(23 - rows.size) + "\n"
+  expect run_tool("--show schedule --repeats 2 --rows 5", input)
+    == CommandResult { stdout: expected }
 }
 
 test "a screen follows each change, and reveal shows what was concealed" with scenarios {
@@ -88,44 +116,33 @@ test "a screen follows each change, and reveal shows what was concealed" with sc
     + plain_screen(header, ["Hello you"])
     + "6.00s  concealed\n"
     + plain_screen(header, ["Hello"])
-  with_tool(() => {
-    input = station + "\nviewer Cy\n1 100\n5 reveal\n6 reveal"
-    output = run_command("--plain {slowly}", input: input).stdout
-    expect output.contains(expected)
-    expect output.contains(plain_screen("P101 TV                         00:00:04", ["New news"]))
-  })
+  input = station + "\nviewer Cy\n1 100\n5 reveal\n6 reveal"
+  output = run_tool("--plain {slowly}", input).stdout
+  expect output.contains(expected)
+  expect output.contains(plain_screen("P101 TV                         00:00:04", ["New news"]))
 }
 
 test "a double-height picture is shown whole" with scenarios {
   input = "page 100\npicture \{double}\{red-blocks}\n:##\n:##\n:##\n:#\n:#\n:#\nviewer a\n0 100"
   expected = ["█", "█", "▌", "▌", " "].map(block => "|  {block}{" ".repeat(37)}|").join("\n")
-  with_tool(() => {
-    expect run_command("--plain", input: input).stdout.lines()[3..8].join("\n") == expected
-  })
+  expect run_tool("--plain", input).stdout.lines()[3..8].join("\n") == expected
 }
 
 test "the longest name fills the header" with scenarios {
   name = "ABCDEFGHIJKLMNOPQRSTUVWXYZ"
-  with_tool(() => {
-    output = run_command("--plain", input: "station {name}\npage 100\nviewer a\n0 100").stdout
-    expect output.contains("|P100 {name} 00:00:00|")
-  })
+  output = run_tool("--plain", "station {name}\npage 100\nviewer a\n0 100").stdout
+  expect output.contains("|P100 {name} 00:00:00|")
 }
 
 test "a name that's too long for a row is told of its own 26 cells, and a row of its 40"
     with scenarios {
   wide = "x".repeat(41)
-  with_tool(() => {
-    expect run_command("", input: "station {wide}\npage 100\n") == CommandResult {
-      exit_code: 1,
-      stderr: "carousel: line 1: a station's name has room for 26 cells\n",
-    }
+  expect_mistake("station {wide}\npage 100\n", "line 1: a station's name has room for 26 cells")
 
-    expect run_command("", input: "station {wide[..26]}\npage 100\n|{wide}\n") == CommandResult {
-      exit_code: 1,
-      stderr: "carousel: line 3: a row has only 40 cells, and each \{tag} takes one\n",
-    }
-  })
+  expect_mistake(
+    "station {wide[..26]}\npage 100\n|{wide}\n",
+    "line 3: a row has only 40 cells, and each \{tag} takes one",
+  )
 }
 
 test "the summary adds up every wait, including those that were given up" with scenarios {
@@ -141,53 +158,39 @@ test "the summary adds up every wait, including those that were given up" with s
     Di          1      0        3   2.96s    1.50s
 
     """
-  with_tool(() => {
-    expect run_command("--show waits {slowly}", input: input) == CommandResult { stdout: expected }
-  })
-}
-
-// Gives Ann's lines of the report, without the summary.
-fn keypad_events(pages: [Int], presses: Str, rows: Int = 4) -> List<Text> {
-  input = pages.map(page => "page {page}\n").join("") + "viewer Ann\n{presses}"
-  result = run_command("--repeats 0 --rows {rows} --show waits", input: input)
-  expect result.exit_code == 0 and result.stderr == ""
-  result.stdout.cut_text("\n\n").0.lines()[1..].map(line => "{line}")
+  expect_waits(input, expected)
 }
 
 test "a slip on the keypad doesn't spoil the numbers that are typed later" with scenarios {
-  with_tool(() => {
-    expect keypad_events([100, 123, 234], "0 1001\n10 234\n20 123") == [
-      "0.24s  100 arrived after 0.24s",
-      "10.00s  234 was ready, with no wait",
-      "20.00s  123 was ready, with no wait",
-    ]
+  expect captions(blank_pages([100, 123, 234]), "0 1001\n10 234\n20 123", in_order) == [
+    "0.24s  100 arrived after 0.24s",
+    "10.00s  234 was ready, with no wait",
+    "20.00s  123 was ready, with no wait",
+  ]
 
-    expect keypad_events([100, 501], "0 950\n60 100") == ["60.24s  100 arrived after 0.24s"]
-  })
+  expect captions(blank_pages([100, 501]), "0 950\n60 100", in_order)
+    == ["60.24s  100 arrived after 0.24s"]
 }
 
 test "each gap between digits may be 3 seconds, and no more" with scenarios {
-  with_tool(() => {
-    expect keypad_events([100, 201], "0 2\n3 0\n6 1") == ["6.48s  201 arrived after 0.48s"]
-    expect keypad_events([100, 210], "0 2\n3.01 100") == ["3.72s  100 arrived after 0.71s"]
-    expect keypad_events([100, 201], "0 2\n3 0\n6.01 1") == []
-    expect keypad_events([100, 501], "0 950\n1 100") == ["1.48s  501 arrived after 0.48s"]
-  })
+  expect captions(blank_pages([100, 201]), "0 2\n3 0\n6 1", in_order)
+    == ["6.48s  201 arrived after 0.48s"]
+  expect captions(blank_pages([100, 210]), "0 2\n3.01 100", in_order)
+    == ["3.72s  100 arrived after 0.71s"]
+  expect captions(blank_pages([100, 201]), "0 2\n3 0\n6.01 1", in_order) == []
+  expect captions(blank_pages([100, 501]), "0 950\n1 100", in_order)
+    == ["1.48s  501 arrived after 0.48s"]
 }
 
 test "a late digit starts a new number, unless it's 0 or 9" with scenarios {
-  with_tool(() => {
-    expect keypad_events([100, 201], "0 10\n4 {each(0, 9)}\n5 201")
-      == ["5.48s  201 arrived after 0.48s"]
-  })
+  expect captions(blank_pages([100, 201]), "0 10\n4 {each(0, 9)}\n5 201", in_order)
+    == ["5.48s  201 arrived after 0.48s"]
 }
 
 test "a wait goes on while a half-typed number is forgotten" with scenarios {
   presses = "0 600\n0.5 3\n4 6\n4.5 00\n9 100"
-  with_tool(() => {
-    expect keypad_events([100, 200, 300, 400, 500, 600], presses, rows: 1)
-      == ["5.96s  600 arrived after 5.96s", "9.00s  100 was ready, with no wait"]
-  })
+  expect captions(blank_pages([100, 200, 300, 400, 500, 600]), presses)
+    == ["5.96s  600 arrived after 5.96s", "9.00s  100 was ready, with no wait"]
 }
 
 test "a page turns to its next subpage, which is concealed again" with scenarios {
@@ -212,15 +215,7 @@ test "a page turns to its next subpage, which is concealed again" with scenarios
     + plain_screen("P100 TV                         00:00:02", ["Second half"])
     + "\nviewer  pages  ready  gave up  waited  longest\n"
     + "Ann         1      0        0   0.96s    0.96s\n"
-  with_tool(() => {
-    expect run_command("--plain {slowly}", input: input) == CommandResult { stdout: expected }
-  })
-}
-
-fn expect_waits(input: Str, expected: Str, options: Str = slowly) {
-  with_tool(() => {
-    expect run_command("--show waits {options}", input: input) == CommandResult { stdout: expected }
-  })
+  expect run_tool("--plain {slowly}", input) == CommandResult { stdout: expected }
 }
 
 test "a viewer joins the rotation where it is, and sees it once around" with scenarios {
@@ -453,11 +448,9 @@ test "a dial or an arrival ends a hold, and hold abandons a half-typed number" w
 
 test "holding and releasing print no screen" with scenarios {
   input = "page 100\nviewer Ann\n0 hold 100\n1 hold\n2 hold"
-  with_tool(() => {
-    output = run_command("--plain {slowly}", input: input).stdout
-    expect output.starts_with("== Ann ==\n0.00s  nothing to hold\n0.96s  100 arrived")
-    expect output.contains("|\n\n1.00s  100 held\n2.00s  100 released\n\nviewer")
-  })
+  output = run_tool("--plain {slowly}", input).stdout
+  expect output.starts_with("== Ann ==\n0.00s  nothing to hold\n0.96s  100 arrived")
+  expect output.contains("|\n\n1.00s  100 held\n2.00s  100 released\n\nviewer")
 }
 
 test "a quiz page reveals its own answer" with scenarios {
@@ -477,9 +470,7 @@ test "a quiz page reveals its own answer" with scenarios {
     + plain_screen(header, ["What has keys but no locks?", " A piano."])
     + "\nviewer  pages  ready  gave up  waited  longest\n"
     + "Ann         1      0        0   0.96s    0.96s\n"
-  with_tool(() => {
-    expect run_command("--plain {slowly}", input: input) == CommandResult { stdout: expected }
-  })
+  expect run_tool("--plain {slowly}", input) == CommandResult { stdout: expected }
 }
 
 test "the reveal key cancels the count, and dialing the page again restarts it" with scenarios {
@@ -653,7 +644,7 @@ test "a viewer who joins part way through a subpage can miss its answer" with sc
 
     """
   input = "page 100 every 8\nreveal 5\nnext\nnext\nviewer A\n4 100\n"
-  expect_waits(input, expected, "--repeats 0 --rows 4")
+  expect_waits(input, expected, in_order)
 }
 
 test "dialing a page again can cost an answer, and so can catching up after a hold" with scenarios {
@@ -692,7 +683,7 @@ test "dialing a page again can cost an answer, and so can catching up after a ho
     B           2      1        0   0.24s    0.24s
 
     """
-  expect_waits(input, expected, "--repeats 0 --rows 4")
+  expect_waits(input, expected, in_order)
 }
 
 test "each edition has its own count, or none" with scenarios {
@@ -776,36 +767,23 @@ test "the count runs on through keys that print no screen, and only while the pa
   expect_waits(input, expected)
 }
 
-// Gives the captions that follow page 300's arrival at 0.96s. It's due to reveal itself at 2.96s.
-fn after_quiz_arrives(presses: Str) -> List<Text> {
-  others = [400, 500, 600, 700, 800].map(page => "page {page}\n").join("")
-  input = "page 300\nreveal 2\n{others}viewer Ann\n0 300\n{presses}"
-  result = run_command("--show waits {slowly}", input: input)
-  expect result.exit_code == 0 and result.stderr == ""
-  result.stdout.cut_text("\n\n").0.lines()[2..].map(line => "{line}")
-}
-
 test "a page that reveals itself leaves a half-typed number alone" with scenarios {
-  with_tool(() => {
-    expect after_quiz_arrives("2 77\n3 7")
-      == ["2.96s  300 revealed itself", "3.00s  777 isn't in the magazine"]
-  })
+  expect after_quiz_arrives("2 77\n3 7")
+    == ["2.96s  300 revealed itself", "3.00s  777 isn't in the magazine"]
 }
 
 test "a hold doesn't stop the count, but keeps the reveal back until it ends" with scenarios {
-  with_tool(() => {
-    held = "1.00s  300 held"
-    expect after_quiz_arrives("1 hold") == [held]
-    expect after_quiz_arrives("2.96 hold") == ["2.96s  300 held"]
-    expect after_quiz_arrives("1 hold\n2 hold")
-      == [held, "2.00s  300 released", "2.96s  300 revealed itself"]
-    expect after_quiz_arrives("1 hold\n5 red\n9.01 hold")
-      == [held, "5.00s  red leads nowhere", "9.01s  300 released", "9.01s  300 revealed itself"]
-    expect after_quiz_arrives("1 hold\n9 777")
-      == [held, "9.00s  777 isn't in the magazine", "9.00s  300 revealed itself"]
-    expect after_quiz_arrives("1 hold\n9 700")
-      == [held, "9.00s  300 revealed itself", "10.96s  700 arrived after 1.96s"]
-  })
+  held = "1.00s  300 held"
+  expect after_quiz_arrives("1 hold") == [held]
+  expect after_quiz_arrives("2.96 hold") == ["2.96s  300 held"]
+  expect after_quiz_arrives("1 hold\n2 hold")
+    == [held, "2.00s  300 released", "2.96s  300 revealed itself"]
+  expect after_quiz_arrives("1 hold\n5 red\n9.01 hold")
+    == [held, "5.00s  red leads nowhere", "9.01s  300 released", "9.01s  300 revealed itself"]
+  expect after_quiz_arrives("1 hold\n9 777")
+    == [held, "9.00s  777 isn't in the magazine", "9.00s  300 revealed itself"]
+  expect after_quiz_arrives("1 hold\n9 700")
+    == [held, "9.00s  300 revealed itself", "10.96s  700 arrived after 1.96s"]
 }
 
 test "a page that's left on hold never reveals itself" with scenarios {
@@ -826,79 +804,62 @@ test "a page that's left on hold never reveals itself" with scenarios {
     B           1      0        0   0.24s    0.24s
 
     """
-  expect_waits(input, expected, "--repeats 0 --rows 4")
+  expect_waits(input, expected, in_order)
 }
 
 test "a reveal that a hold kept back gives way to presses, and to an awaited page" with scenarios {
-  with_tool(() => {
-    (held, released) = ("1.00s  300 held", "9.00s  300 released")
-    expect after_quiz_arrives("1 hold\n9 hold hold") == [held, released, "9.00s  300 held"]
-    expect after_quiz_arrives("1 hold\n5 reveal\n9 hold") == [held, "5.00s  revealed", released]
-    expect after_quiz_arrives("1 hold\n9 300")
-      == [held, "9.00s  300 was ready, with no wait", "11.00s  300 revealed itself"]
-    expect after_quiz_arrives("1 700 hold") == [held, "4.96s  700 arrived after 3.96s"]
-  })
+  (held, released) = ("1.00s  300 held", "9.00s  300 released")
+  expect after_quiz_arrives("1 hold\n9 hold hold") == [held, released, "9.00s  300 held"]
+  expect after_quiz_arrives("1 hold\n5 reveal\n9 hold") == [held, "5.00s  revealed", released]
+  expect after_quiz_arrives("1 hold\n9 300")
+    == [held, "9.00s  300 was ready, with no wait", "11.00s  300 revealed itself"]
+  expect after_quiz_arrives("1 700 hold") == [held, "4.96s  700 arrived after 3.96s"]
 }
 
 test "screens are in color unless they're plain" with scenarios {
-  with_tool(() => {
-    expect run_command("in").stdout.contains("P100 \x1b[0;38;5;226;48;5;16mTV")
-    expect not run_command("in --plain").stdout.contains("\x1b")
-  })
+  expect run_tool("in", file: station).stdout.contains("P100 \x1b[0;38;5;226;48;5;16mTV")
+  expect not run_tool("in --plain", file: station).stdout.contains("\x1b")
 }
 
 test "a press at the end of time is answered at once" with scenarios {
-  with_tool(() => {
-    result = run_command("--rows 16", input: "page 100\nviewer a\n999999999999.99 100")
-    expect result.stdout.contains("1000000000000.04s  100 arrived after 0.05s")
-  })
+  result = run_tool("--rows 16", "page 100\nviewer a\n999999999999.99 100")
+  expect result.stdout.contains("1000000000000.04s  100 arrived after 0.05s")
 }
 
 test "each kind of failure has its exit code" with scenarios {
-  with_tool(() => {
-    expect run_command("", input: "page 100\npage 900") == CommandResult {
-      exit_code: 1,
-      stderr: "carousel: line 2: a page number is from 100 to 899\n",
-    }
+  expect_mistake("page 100\npage 900", "line 2: a page number is from 100 to 899")
 
-    expect run_command("", input: "")
-      == CommandResult { exit_code: 1, stderr: "carousel: the magazine has no pages\n" }
-    expect run_command("x")
-      == CommandResult { exit_code: 2, stderr: "carousel: \"x\": no such file or folder\n" }
-    expect run_command("in --rows 0").exit_code == 2
-    expect run_command("--help").stdout.contains("usage")
-  })
+  expect_mistake("", "the magazine has no pages")
+  expect run_tool("x")
+    == CommandResult { exit_code: 2, stderr: "carousel: \"x\": no such file or folder\n" }
+  expect run_tool("in --rows 0", file: station).exit_code == 2
+  expect run_tool("--help").stdout.contains("usage")
 }
 
 test "a mistake in a script with subpages is reported with its line" with scenarios {
-  with_tool(() => {
-    expect run_command("", input: "page 100\nnext\npage 100 at 5 every 2\nnext\n")
-      == CommandResult {
-        exit_code: 1,
-        stderr: "carousel: line 3: `every` goes on a page's first line, for all its editions\n",
-      }
+  expect_mistake(
+    "page 100\nnext\npage 100 at 5 every 2\nnext\n",
+    "line 3: `every` goes on a page's first line, for all its editions",
+  )
 
-    expect run_command("", input: "viewer Ann\n604800.01 100\npage 100\nnext\n") == CommandResult {
-      exit_code: 1,
-      stderr: "carousel: line 2: with `next` in a script, no time can be over 604800 seconds\n",
-    }
-  })
+  expect_mistake(
+    "viewer Ann\n604800.01 100\npage 100\nnext\n",
+    "line 2: with `next` in a script, no time can be over 604800 seconds",
+  )
 }
 
 test "a mistake in a `reveal` line is reported with its line" with scenarios {
-  with_tool(() => {
-    expect run_command("--show waits", input: "page 300\n|\{conceal}Yes\nreveal 0.99\n")
-      == CommandResult {
-        exit_code: 1,
-        stderr: "carousel: line 3: `reveal` takes from 1 to 600 seconds, to two places at most\n",
-      }
+  expect_mistake(
+    "page 300\n|\{conceal}Yes\nreveal 0.99\n",
+    "line 3: `reveal` takes from 1 to 600 seconds, to two places at most",
+    "--show waits",
+  )
 
-    expect run_command("--show waits", input: "page 300\nreveal 600\nviewer Ann\n0 300\nreveal 5\n")
-      == CommandResult {
-        exit_code: 1,
-        stderr: "carousel: line 5: `reveal SECONDS` belongs under a page\n",
-      }
-  })
+  expect_mistake(
+    "page 300\nreveal 600\nviewer Ann\n0 300\nreveal 5\n",
+    "line 5: `reveal SECONDS` belongs under a page",
+    "--show waits",
+  )
 }
 
 test "a line of pixels that has lost its colon is reported with its line" with scenarios {
@@ -909,10 +870,7 @@ test "a line of pixels that has lost its colon is reported with its line" with s
     ("page 100\npicture \{red-blocks}\n:##\n.#\n:##\nviewer A\n0 100\n", 4),
   )
   message = "a line of pixels starts with a colon. If this is a comment, put a word in it"
-  with_tool(() => {
-    expect run_command("--plain", input: input)
-      == CommandResult { exit_code: 1, stderr: "carousel: line {line}: {message}\n" }
-  })
+  expect_mistake(input, "line {line}: {message}", "--plain")
 }
 
 test "other comments in and around a picture stay comments" with scenarios {
@@ -936,59 +894,17 @@ test "other comments in and around a picture stay comments" with scenarios {
     + plain_screen("P100 CAROUSEL                   00:00:00", [" 🬴", "Home"])
     + "\nviewer  pages  ready  gave up  waited  longest\n"
     + "A           1      0        0   0.24s    0.24s\n"
-  with_tool(() => {
-    expect run_command("--repeats 0 --rows 4 --plain", input: input)
-      == CommandResult { stdout: expected }
-  })
+  expect run_tool("{in_order} --plain", input) == CommandResult { stdout: expected }
 }
 
 test "the help is printed whole, on standard output" with scenarios {
-  with_tool(() => {
-    result = run_command(each("--help", "-h", "in --plain --help"))
-    expect result.exit_code == 0 and result.stderr == ""
-    expect result.stdout.starts_with("usage: carousel [options] [FILE]\nBroadcasts a magazine")
-    expect result.stdout.ends_with("\n  -h, --help\n")
-  })
-}
-
-test "a reader that goes away ends the tool with 141" with scenarios {
-  with_tool(() => {
-    process = start_command(each("in", "--help"))
-    process.close_output()
-    expect process.wait_for_exit(1m) == 141
-  })
+  result = run_tool(each("--help", "-h", "in --plain --help"), file: station)
+  expect result.exit_code == 0 and result.stderr == ""
+  expect result.stdout.starts_with("usage: carousel [options] [FILE]\nBroadcasts a magazine")
+  expect result.stdout.ends_with("\n  -h, --help\n")
 }
 
 const demo: [u8] = embed "../examples/gullfax.txt"
-
-test "the demo station plays, and its quiz keeps its answers until they are revealed"
-    with scenarios {
-  expected = """
-    == Ann ==
-    0.24s  100 arrived after 0.24s
-    8.00s  101 was ready, with no wait
-    12.00s  200 was ready, with no wait
-    15.72s  200 changed to edition 2
-    20.00s  300 was ready, with no wait
-
-    == Bob ==
-    1.40s  gave up on 888 after 0.40s
-    5.96s  400 arrived after 4.56s
-    9.00s  revealed
-    12.72s  888 arrived after 0.72s
-    18.00s  777 isn't in the magazine
-
-    viewer  pages  ready  gave up  waited  longest
-    Ann         4      3        0   0.24s    0.24s
-    Bob         2      0        1   5.68s    4.56s
-
-    """
-  with_tool(() => {
-    write_file("demo", demo)
-    expect run_command("demo --show waits") == CommandResult { stdout: expected }
-    expect run_command("demo --plain").stdout.count("bagels") == 1
-  })
-}
 
 test "by default, there are twice as many spare turns as pages" with scenarios {
   expected = """
@@ -1002,10 +918,8 @@ test "by default, there are twice as many spare turns as pages" with scenarios {
     300            0      1         2.52s
 
     """
-  with_tool(() => {
-    write_file("tv.txt", "page 100\npage 200\npage 300 popularity 0\n")
-    expect run_command("tv.txt --show schedule") == CommandResult { stdout: expected }
-  })
+  script = "page 100\npage 200\npage 300 popularity 0\n"
+  expect run_tool("in --show schedule", file: script) == CommandResult { stdout: expected }
 }
 
 test "keys follow the last `links` line and wrap around, and each `viewer` line has its own set"
@@ -1092,7 +1006,7 @@ test "a dial that ends a hold restarts the count, or lets the answer out if its 
     B           1      0        0   0.24s    0.24s
 
     """
-  expect_waits(input, expected, "--repeats 0 --rows 4")
+  expect_waits(input, expected, in_order)
 }
 
 test "a second `station` line replaces the first, and `links` doesn't end a picture"
@@ -1116,10 +1030,7 @@ test "a second `station` line replaces the first, and `links` doesn't end a pict
     + plain_screen("P100 TV                         00:00:00", ["  ▌", "  🬺", "  🬎", "", "Home"])
     + "\nviewer  pages  ready  gave up  waited  longest\n"
     + "A           1      0        0   0.24s    0.24s\n"
-  with_tool(() => {
-    expect run_command("--repeats 0 --rows 4 --plain", input: input)
-      == CommandResult { stdout: expected }
-  })
+  expect run_tool("{in_order} --plain", input) == CommandResult { stdout: expected }
 }
 
 test "a screen in color, byte for byte" with scenarios {
@@ -1146,29 +1057,54 @@ test "a screen in color, byte for byte" with scenarios {
     + "{white}{" ".repeat(40)}{reset}\n".repeat(21)
     + "\n\nviewer  pages  ready  gave up  waited  longest\n"
     + "A           1      0        0   0.24s    0.24s\n"
-  with_tool(() => {
-    expect run_command("", input: input) == CommandResult { stdout: expected }
-  })
+  expect run_tool("", input) == CommandResult { stdout: expected }
 }
 
 test "a mistake between a late line and the first `next` is reported first" with scenarios {
-  with_tool(() => {
-    expect run_command("", input: "viewer A\n604801 100\npage 99\npage 100\nnext\n")
-      == CommandResult {
-        exit_code: 1,
-        stderr: "carousel: line 3: a page number is from 100 to 899\n",
-      }
-  })
+  expect_mistake(
+    "viewer A\n604801 100\npage 99\npage 100\nnext\n",
+    "line 3: a page number is from 100 to 899",
+  )
 }
 
 test "a file that's missing, or an option that's out of range, is named" with scenarios {
-  with_tool(() => {
-    expect run_command("nowhere.txt") == CommandResult {
-      exit_code: 2,
-      stderr: "carousel: \"nowhere.txt\": no such file or folder\n",
-    }
+  expect run_tool("nowhere.txt")
+    == CommandResult { exit_code: 2, stderr: "carousel: \"nowhere.txt\": no such file or folder\n" }
 
-    expect run_command("--rows 17", input: "page 100\n")
-      == CommandResult { exit_code: 2, stderr: "carousel: --rows must be 1 to 16 (see --help)\n" }
+  expect run_tool("--rows 17", "page 100\n")
+    == CommandResult { exit_code: 2, stderr: "carousel: --rows must be 1 to 16 (see --help)\n" }
+}
+
+test "a reader that goes away ends the tool with 141" with scenarios {
+  scenarios.run(main, autostart: false, files: [("in", station)], () => {
+    process = start_command(each("in", "--help"))
+    process.close_output()
+    expect process.wait_for_exit(1m) == 141
   })
+}
+
+test "the demo station plays, and its quiz keeps its answers until they are revealed"
+    with scenarios {
+  expected = """
+    == Ann ==
+    0.24s  100 arrived after 0.24s
+    8.00s  101 was ready, with no wait
+    12.00s  200 was ready, with no wait
+    15.72s  200 changed to edition 2
+    20.00s  300 was ready, with no wait
+
+    == Bob ==
+    1.40s  gave up on 888 after 0.40s
+    5.96s  400 arrived after 4.56s
+    9.00s  revealed
+    12.72s  888 arrived after 0.72s
+    18.00s  777 isn't in the magazine
+
+    viewer  pages  ready  gave up  waited  longest
+    Ann         4      3        0   0.24s    0.24s
+    Bob         2      0        1   5.68s    4.56s
+
+    """
+  expect run_tool("in --show waits", file: demo) == CommandResult { stdout: expected }
+  expect run_tool("in --plain", file: demo).stdout.count("bagels") == 1
 }
