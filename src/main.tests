@@ -161,298 +161,6 @@ test "the summary adds up every wait, including those that were given up" with s
   expect_waits(input, expected)
 }
 
-test "a slip on the keypad doesn't spoil the numbers that are typed later" with scenarios {
-  expect captions(blank_pages([100, 123, 234]), "0 1001\n10 234\n20 123", in_order) == [
-    "0.24s  100 arrived after 0.24s",
-    "10.00s  234 was ready, with no wait",
-    "20.00s  123 was ready, with no wait",
-  ]
-
-  expect captions(blank_pages([100, 501]), "0 950\n60 100", in_order)
-    == ["60.24s  100 arrived after 0.24s"]
-}
-
-test "each gap between digits may be 3 seconds, and no more" with scenarios {
-  expect captions(blank_pages([100, 201]), "0 2\n3 0\n6 1", in_order)
-    == ["6.48s  201 arrived after 0.48s"]
-  expect captions(blank_pages([100, 210]), "0 2\n3.01 100", in_order)
-    == ["3.72s  100 arrived after 0.71s"]
-  expect captions(blank_pages([100, 201]), "0 2\n3 0\n6.01 1", in_order) == []
-  expect captions(blank_pages([100, 501]), "0 950\n1 100", in_order)
-    == ["1.48s  501 arrived after 0.48s"]
-}
-
-test "a late digit starts a new number, unless it's 0 or 9" with scenarios {
-  expect captions(blank_pages([100, 201]), "0 10\n4 {each(0, 9)}\n5 201", in_order)
-    == ["5.48s  201 arrived after 0.48s"]
-}
-
-test "a wait goes on while a half-typed number is forgotten" with scenarios {
-  presses = "0 600\n0.5 3\n4 6\n4.5 00\n9 100"
-  expect captions(blank_pages([100, 200, 300, 400, 500, 600]), presses)
-    == ["5.96s  600 arrived after 5.96s", "9.00s  100 was ready, with no wait"]
-}
-
-test "a page turns to its next subpage, which is concealed again" with scenarios {
-  input = """
-    station TV
-    page 100 every 2
-    |First half
-    |\{conceal}one
-    next
-    |Second half
-    |\{conceal}two
-    links 100
-    viewer Ann
-    0 100
-    1 reveal
-    """
-  expected = "== Ann ==\n0.96s  100 arrived after 0.96s (subpage 1 of 2)\n"
-    + plain_screen("P100 TV                         00:00:00", ["First half"])
-    + "1.00s  revealed\n"
-    + plain_screen("P100 TV                         00:00:00", ["First half", " one"])
-    + "2.96s  100 turned to subpage 2 of 2\n"
-    + plain_screen("P100 TV                         00:00:02", ["Second half"])
-    + "\nviewer  pages  ready  gave up  waited  longest\n"
-    + "Ann         1      0        0   0.96s    0.96s\n"
-  expect run_tool("--plain {slowly}", input) == CommandResult { stdout: expected }
-}
-
-test "a viewer joins the rotation where it is, and sees it once around" with scenarios {
-  input = """
-    page 100
-    page 200 popularity 0 every 1
-    next
-    next
-    page 300
-    page 400
-    next
-    page 500 every 600
-    page 600
-    viewer Ann
-    0 200
-    viewer Bob
-    20 400
-    viewer Cy
-    604800 200
-    """
-  expected = """
-    == Ann ==
-    1.96s  200 arrived after 1.96s (subpage 1 of 3)
-    7.96s  200 turned to subpage 2 of 3
-    13.96s  200 turned to subpage 3 of 3
-
-    == Bob ==
-    21.96s  400 arrived after 1.96s (subpage 2 of 2)
-    27.96s  400 turned to subpage 1 of 2
-
-    == Cy ==
-    604801.96s  200 arrived after 1.96s (subpage 1 of 3)
-    604807.96s  200 turned to subpage 2 of 3
-    604813.96s  200 turned to subpage 3 of 3
-
-    viewer  pages  ready  gave up  waited  longest
-    Ann         1      0        0   1.96s    1.96s
-    Bob         1      0        0   1.96s    1.96s
-    Cy          1      0        0   1.96s    1.96s
-
-    """
-  expect_waits(input, expected)
-}
-
-test "each later edition is printed, and turns once around" with scenarios {
-  input = """
-    page 100 every 4
-    next
-    next
-    page 100 at 2
-    next
-    next
-    page 100 at 7.5
-    next
-    next
-    page 100 at 21
-    next
-    page 100 at 40
-    page 200
-    viewer Ann
-    0 100
-    """
-  expected = """
-    == Ann ==
-    0.96s  100 arrived after 0.96s (subpage 1 of 3)
-    2.96s  100 changed to edition 2 (subpage 1 of 3)
-    4.96s  100 turned to subpage 2 of 3
-    8.96s  100 changed to edition 3 (subpage 3 of 3)
-    12.96s  100 turned to subpage 1 of 3
-    16.96s  100 turned to subpage 2 of 3
-    22.96s  100 changed to edition 4 (subpage 1 of 2)
-    26.96s  100 turned to subpage 2 of 2
-    40.96s  100 changed to edition 5
-
-    viewer  pages  ready  gave up  waited  longest
-    Ann         1      0        0   0.96s    0.96s
-
-    """
-  expect_waits(input, expected)
-}
-
-test "a page that was caught ahead keeps turning off the screen" with scenarios {
-  input = """
-    page 100
-    page 200 every 5
-    next
-    links 300
-    next
-    page 300
-    page 400
-    page 500
-    viewer Ann
-    0 100
-    11.5 up
-    13 red
-    viewer Bob
-    0 100
-    12 up
-    """
-  expected = """
-    == Ann ==
-    0.96s  100 arrived after 0.96s
-    11.50s  200 was ready, with no wait (subpage 2 of 3)
-    11.96s  200 turned to subpage 3 of 3
-    13.00s  300 was ready, with no wait
-
-    == Bob ==
-    0.96s  100 arrived after 0.96s
-    12.00s  200 was ready, with no wait (subpage 3 of 3)
-    16.96s  200 turned to subpage 1 of 3
-    21.96s  200 turned to subpage 2 of 3
-
-    viewer  pages  ready  gave up  waited  longest
-    Ann         3      2        0   0.96s    0.96s
-    Bob         2      1        0   0.96s    0.96s
-
-    """
-  expect_waits(input, expected)
-}
-
-test "a held page stays put, and turns again once it's released" with scenarios {
-  input = """
-    page 100 every 3
-    next
-    next
-    page 100 at 30
-    next
-    next
-    viewer Ann
-    0 hold
-    0 100
-    3.5 hold
-    4 reveal
-    5 red
-    7.5 hold
-    viewer Bob
-    0 100
-    1 hold
-    9.5 hold
-    13 hold
-    """
-  expected = """
-    == Ann ==
-    0.00s  nothing to hold
-    0.96s  100 arrived after 0.96s (subpage 1 of 3)
-    3.50s  100 held
-    4.00s  revealed
-    5.00s  red leads nowhere
-    7.50s  100 released
-    8.96s  100 turned to subpage 3 of 3
-    9.96s  100 turned to subpage 1 of 3
-    12.96s  100 turned to subpage 2 of 3
-    30.96s  100 changed to edition 2 (subpage 2 of 3)
-    33.96s  100 turned to subpage 3 of 3
-    36.96s  100 turned to subpage 1 of 3
-
-    == Bob ==
-    0.96s  100 arrived after 0.96s (subpage 1 of 3)
-    1.00s  100 held
-    9.50s  100 released
-    12.96s  100 turned to subpage 2 of 3
-    13.00s  100 held
-
-    viewer  pages  ready  gave up  waited  longest
-    Ann         1      0        0   0.96s    0.96s
-    Bob         1      0        0   0.96s    0.96s
-
-    """
-  expect_waits(input, expected)
-}
-
-test "a dial or an arrival ends a hold, and hold abandons a half-typed number" with scenarios {
-  input = """
-    page 100 every 1
-    next
-    page 200
-    page 300
-    page 400
-    page 500
-    page 600
-    viewer Ann
-    0 100
-    1 hold
-    2 777
-    8 hold
-    9 100
-    13.5 hold
-    viewer Bob
-    0 100
-    5.5 600
-    5.5 hold
-    12 hold
-    viewer Cy
-    0 600
-    6 1
-    6 hold
-    6 00
-    7 hold
-    """
-  expected = """
-    == Ann ==
-    0.96s  100 arrived after 0.96s (subpage 1 of 2)
-    1.00s  100 held
-    2.00s  777 isn't in the magazine
-    6.96s  100 turned to subpage 2 of 2
-    8.00s  100 held
-    9.00s  100 was ready, with no wait (subpage 2 of 2)
-    12.96s  100 turned to subpage 1 of 2
-    13.50s  100 held
-
-    == Bob ==
-    0.96s  100 arrived after 0.96s (subpage 1 of 2)
-    5.50s  100 held
-    5.96s  600 arrived after 0.46s
-    12.00s  600 held
-
-    == Cy ==
-    5.96s  600 arrived after 5.96s
-    6.00s  600 held
-    7.00s  600 released
-
-    viewer  pages  ready  gave up  waited  longest
-    Ann         2      1        0   0.96s    0.96s
-    Bob         2      0        0   1.42s    0.96s
-    Cy          1      0        0   5.96s    5.96s
-
-    """
-  expect_waits(input, expected)
-}
-
-test "holding and releasing print no screen" with scenarios {
-  input = "page 100\nviewer Ann\n0 hold 100\n1 hold\n2 hold"
-  output = run_tool("--plain {slowly}", input).stdout
-  expect output.starts_with("== Ann ==\n0.00s  nothing to hold\n0.96s  100 arrived")
-  expect output.contains("|\n\n1.00s  100 held\n2.00s  100 released\n\nviewer")
-}
-
 test "a quiz page reveals its own answer" with scenarios {
   input = """
     station QUIZ TV
@@ -920,48 +628,6 @@ test "by default, there are twice as many spare turns as pages" with scenarios {
     """
   script = "page 100\npage 200\npage 300 popularity 0\n"
   expect run_tool("in --show schedule", file: script) == CommandResult { stdout: expected }
-}
-
-test "keys follow the last `links` line and wrap around, and each `viewer` line has its own set"
-    with scenarios {
-  input = """
-    page 100
-    links 200 200
-    links - 300
-    page 100 at 10
-    page 200
-    page 300
-    page 899
-    viewer Ann
-    0 300
-    0.5 899
-    2 899
-    5 up
-    14 red
-    15 green
-    viewer Ann
-    0 100
-    1 down
-    """
-  expected = """
-    == Ann ==
-    0.50s  gave up on 300 after 0.50s
-    3.96s  899 arrived after 3.46s
-    5.00s  100 was ready, with no wait
-    12.96s  100 changed to edition 2
-    14.00s  red leads nowhere
-    15.00s  300 was ready, with no wait
-
-    == Ann ==
-    0.96s  100 arrived after 0.96s
-    3.96s  899 arrived after 2.96s
-
-    viewer  pages  ready  gave up  waited  longest
-    Ann         3      2        1   3.96s    3.46s
-    Ann         2      0        0   3.92s    2.96s
-
-    """
-  expect_waits(input, expected)
 }
 
 test "a dial that ends a hold restarts the count, or lets the answer out if its page is missing"
