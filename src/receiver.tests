@@ -32,8 +32,9 @@ fn Receiver.type_in(edit self, digits: Str, time: Time = 0) {
   for digit in digits.bytes { _ = @press(:digit(digit - '0'), time) }
 }
 
-fn Receiver.showing(self) -> (Int, Int)? {
-  stamp = try @screen()?.stamp
+// The page and the edition on the screen.
+pub fn showing(set: Receiver) -> (Int, Int)? {
+  stamp = try set.screen()?.stamp
   (stamp.page, stamp.edition)
 }
 
@@ -70,7 +71,7 @@ test "forgetting a half-typed number changes nothing else" {
   set.send(101)
   set.send(107, to: 10)
   expect set.press(:digit(9), time: 301) == :none_yet
-  expect set.dialed == 107 and set.showing() == (100, 0) and set.is_revealed
+  expect set.dialed == 107 and showing(set) == (100, 0) and set.is_revealed
   expect set.pages_stored() == [100, 101, 107] and set.send(107, from: 10)
 }
 
@@ -78,9 +79,9 @@ test "a page is shown with its last row, and the old one stays until then" {
   var set = reading(100, links: [101])
   expect set.press(:link(:red), time: 0) == :dialed(101)
   expect not set.send(102) and not set.send(101, to: 24)
-  expect set.showing() == (100, 0)
+  expect showing(set) == (100, 0)
   expect set.send(101, from: 24)
-  expect set.showing() == (101, 0)
+  expect showing(set) == (101, 0)
 }
 
 test "a page that was read is still there, and is kept up to date" {
@@ -89,7 +90,7 @@ test "a page that was read is still there, and is kept up to date" {
   set.send(101)
   expect not set.send(100, edition: 1)
   set.type_in("100")
-  expect set.showing() == (100, 1)
+  expect showing(set) == (100, 1)
   expect set.pages_stored() == [100, 101]
 }
 
@@ -97,9 +98,9 @@ test "a new edition replaces the old all at once, and is concealed again" {
   var set = reading(100)
   _ = set.press(:reveal_key, time: 0)
   expect not set.send(100) and not set.send(100, edition: 1, to: 24)
-  expect set.showing() == (100, 0) and set.is_revealed
+  expect showing(set) == (100, 0) and set.is_revealed
   expect set.send(100, edition: 1, from: 24)
-  expect set.showing() == (100, 1) and not set.is_revealed
+  expect showing(set) == (100, 1) and not set.is_revealed
   expect set.pages_stored() == [100]
 }
 
@@ -118,7 +119,7 @@ test "a revealed page stays revealed until another takes its place" {
 test "the halves of two editions don't make a page" {
   var set = reading(100)
   expect not set.send(100, edition: 1, to: 12) and not set.send(100, edition: 2, from: 12)
-  expect set.showing() == (100, 0)
+  expect showing(set) == (100, 0)
   expect set.send(100, edition: 2)
 }
 
@@ -160,9 +161,9 @@ test "other pages are still caught during a hold, even one that's half assembled
 test "the first three links are caught ahead, and turn at once" {
   var set = reading(100, links: [105, 103, 106, 101, 102, 107])
   set.send_all()
-  expect set.pages_stored() == [100, 103, 105, 106] and set.showing() == (100, 0)
+  expect set.pages_stored() == [100, 103, 105, 106] and showing(set) == (100, 0)
   expect set.press(:link(:green), time: 0) == :dialed(103)
-  expect set.showing() == (103, 0)
+  expect showing(set) == (103, 0)
 }
 
 test "no room is wasted on a repeated link, or a link to the page itself" {
@@ -183,14 +184,14 @@ test "the dialed page and a new edition each take the room of the least likely g
   var set = reading(100, links: [101, 102, 103])
   set.send_all()
   set.send(100, edition: 1, links: [101, 102, 103], to: 24)
-  expect set.pages_stored() == [100, 100, 101, 102] and set.showing() == (100, 0)
+  expect set.pages_stored() == [100, 100, 101, 102] and showing(set) == (100, 0)
   set.send(100, edition: 1, links: [101, 102, 103], from: 24)
   set.send(103)
   expect set.pages_stored() == [100, 101, 102, 103]
 
   set.type_in("107")
   set.send(107, to: 24)
-  expect set.pages_stored() == [100, 101, 102, 107] and set.showing() == (100, 1)
+  expect set.pages_stored() == [100, 101, 102, 107] and showing(set) == (100, 1)
 }
 
 test "a new edition of a page that isn't on the screen costs no other page its room" {
@@ -228,18 +229,18 @@ type Step =
 test "whatever is heard, the page being read is whole and stays put" (steps: List<Step>) {
   var set = Receiver()
   for step in steps {
-    before = set.showing()
+    before = showing(set)
     match step {
       :dial(page) => set.type_in("{page}")
       :key(key) => _ = set.press(key, time: 0)
       :whole(page, edition, subpage, links) => {
         set.send(page, edition, links.map(link => PageNumber(link)), subpage: subpage)
-        if page == set.dialed { expect set.showing() is some(now) and now.0 == page }
+        if page == set.dialed { expect showing(set) is some(now) and now.0 == page }
       }
       :part(page, edition, subpage, from, to) => set.send(page, edition, [], from, to, subpage)
     }
 
-    (page, edition) = set.showing() else {
+    (page, edition) = showing(set) else {
       expect before is none
       continue
     }

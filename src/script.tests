@@ -25,6 +25,17 @@ const sample = """
 
 fn row(text: Str) -> codes.Row { markup.to_row(markup.to_bytes(text)) }
 
+fn mistake_in(input: [u8]) -> Mistake? {
+  _ = parse(input) catch mistake { return mistake }
+  none
+}
+
+// The lines go under `page 100`, and the mistake is on the last of them.
+fn expect_refused(lines: Str, problem: Problem) {
+  text = "page 100\n{lines}"
+  expect mistake_in(text) == Mistake { line: text.lines().size, message: problem.message }
+}
+
 test "a script with one of everything" {
   text = each(sample, "\u{feff}" + sample.replace("\n", "\r\n"))
   script = parse(text)
@@ -235,12 +246,6 @@ test "whichever line of a picture loses its colon is reported, unless that leave
   }
 }
 
-fn mistake_in(text: Str) -> Mistake? {
-  _ = parse(text) catch mistake { return mistake }
-  none
-}
-
-// The sample's lines 8 to 11 and 13 are its `picture` line and its lines of pixels.
 test "a comment changes nothing, unless it's all pixels and directly under a line of a picture" {
   (comment, is_all_pixels) = each(
     ("#", true),
@@ -256,9 +261,11 @@ test "a comment changes nothing, unless it's all pixels and directly under a lin
   )
   var lines = sample.lines().map(line => "{line}")
   under = each(0..=lines.size)
+  line_above = if under == 0 { "" } else { lines[under - 1].trim() }
+  is_under_picture = line_above.starts_with("picture") or line_above.starts_with(":")
   lines.insert(under, comment)
   text = lines.join("\n")
-  if is_all_pixels and under is 8..=11 | 13 {
+  if is_all_pixels and is_under_picture {
     expect parse(text) fails Mistake { line: under + 1, message: Problem.no_colon.message }
   } else {
     expect parse(text) == parse(sample)
@@ -269,17 +276,6 @@ test "two lines of presses can have the same time" {
   script = parse("page 100\nviewer a\n1 up\n1 down")
   expect script.viewers[0].presses
     == [Press { time: 100, key: :link(:up) }, Press { time: 100, key: :link(:down) }]
-}
-
-// The mistake is on the last line.
-fn expect_refused(lines: Str, problem: Problem) {
-  text = "page 100\n{lines}"
-  _ = parse(text) catch mistake {
-    expect mistake == Mistake { line: text.lines().size, message: problem.message }
-    return
-  }
-
-  panic("this was accepted: {lines}")
 }
 
 test "mistakes in pages" {
@@ -364,5 +360,5 @@ test "damage never makes the parser panic" (damage: List<(u16, u8?)>) {
     if new_byte is some(byte) { input[at] = byte } else { _ = input.remove(at) }
   }
 
-  _ = parse(input) catch _ { return }
+  _ = mistake_in(input)
 }

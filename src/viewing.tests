@@ -96,11 +96,6 @@ test "with nothing on the screen, there's nothing to follow or reveal" {
     == [(1, :no_link(:up))]
 }
 
-fn Receiver.showing_edition(self) -> (PageNumber, Size)? {
-  stamp = try @screen()?.stamp
-  (stamp.page, stamp.edition)
-}
-
 // True if every subpage of the screen's edition has been on it.
 fn has_seen_all(screens: [Stamp?]) -> Bool {
   some(some(now)) = screens.last() else return false
@@ -138,7 +133,7 @@ test "skipping ahead changes nothing" (station: Station, steps: List<Step>) {
     for _ in 0..station.rows_per_frame {
       turn = air.turn_at(session.tick / 25 * 25)
       if pressed == presses.size
-          and session.set.showing_edition() == (turn.stamp.page, turn.stamp.edition)
+          and receiver.showing(session.set) == (turn.stamp.page, turn.stamp.edition)
           and has_seen_all(since_press) {
         session.tick += 1
         continue
