@@ -1,6 +1,9 @@
 #!/usr/bin/env python3
-# Compares what the built program prints with a plain model, which goes through every turn. It tries
-# many small stations, and then 800 rotating pages for 100 viewers at the end of the week.
+# Compares what the built program prints with a plain model of the broadcast and the receiver, which
+# goes through every turn. The model has rotation, editions, waits, catching ahead, holds and
+# reveals, and takes only the loop's order from the program.
+#
+# It tries many small stations, and then 800 rotating pages for 100 viewers at the end of the week.
 # Times are in hundredths of a second.
 import math
 import os
