@@ -1,18 +1,78 @@
 # Broadcast Page Carousel
 
-A toy television text service. A transmitter sends a magazine of pages around a loop, a few rows between frames, and repeats the popular ones. Each viewer's receiver has room for four pages, and catches the likely next ones ahead. The command prints every screen that each viewer sees, in blocky color, and how long they waited for it.
+This is a toy television text service, for hobbyists who run a pretend station. You write a script with a magazine of pages, and with the keys that each viewer presses. The command broadcasts the pages around a loop, and prints every screen that each viewer sees, in blocky color, and how long they waited for it.
+
+## A first broadcast
+Save this script as `hello.txt`. It has one page, and a viewer who dials it at 0 seconds.
+
+    station MY TV
+
+    page 100
+    picture {yellow-blocks}
+    :.##.##.
+    :#######
+    :..###..
+    |Good evening!
+
+    viewer Ann
+    0 100
+
+Build the command, and run it on the script:
 
     stet build -o tmp/carousel
-    tmp/carousel examples/gullfax.txt                   # screens and waits
-    tmp/carousel examples/gullfax.txt --show waits      # no screens
-    tmp/carousel examples/gullfax.txt --show schedule   # the loop, and each page's longest wait
-    tmp/carousel examples/gullfax.txt --plain --rows 1 --repeats 0
+    tmp/carousel hello.txt --plain
 
-With no file, it reads standard input. `--plain` leaves out the color. `--rows` is how many rows fit between two frames (1 to 16, and 4 by default), and `--repeats` is how many spare turns the loop has for popular pages (up to 100,000, and twice the number of pages by default). Pictures need a terminal that can draw Unicode's 2 by 3 blocks, such as 🬕🬹🬨.
+It prints Ann's wait, her screen and a summary:
+
+    == Ann ==
+    0.24s  100 arrived after 0.24s
+    |P100 MY TV                      00:00:00|
+    | 🬍🬺🬝🬃                                   |
+    |Good evening!                           |
+    |                                        |
+    |                                        |
+    |                                        |
+    |                                        |
+    |                                        |
+    |                                        |
+    |                                        |
+    |                                        |
+    |                                        |
+    |                                        |
+    |                                        |
+    |                                        |
+    |                                        |
+    |                                        |
+    |                                        |
+    |                                        |
+    |                                        |
+    |                                        |
+    |                                        |
+    |                                        |
+    |                                        |
+
+
+    viewer  pages  ready  gave up  waited  longest
+    Ann         1      0        0   0.24s    0.24s
+
+Leave out `--plain` to see it in color, or try `examples/gullfax.txt` for a whole station. Pictures need a terminal that can draw Unicode's 2 by 3 blocks, such as 🬕🬹🬨.
+
+## Options
+The command reads the file that you name, or standard input if there's none.
+
+| Option | Effect |
+|-|-|
+| `--show screens` | Prints each viewer's screens and waits. This is the default. |
+| `--show waits` | Leaves out the screens. |
+| `--show schedule` | Prints the loop, and each page's longest wait. |
+| `--plain` | Leaves out the color. |
+| `--rows N` | Sets how many rows fit between two frames. That's from 1 to 16, and is 4 by default. |
+| `--repeats N` | Sets how many spare turns the loop has for popular pages. That's up to 100,000, and is twice the number of pages by default. |
 
 It exits with 1 for a mistake in the script, 2 for a bad option or a file that can't be read, and 3 if some of its report or its help was lost, as on a full disk. If the reader of a pipe goes away, it ends quietly with 141.
 
 ## A station's script
+This one has a popular front page, and a link to a score that changes after 6.5 seconds.
 
     # Lines like this one are comments.
     station MY TV
@@ -48,10 +108,6 @@ It exits with 1 for a mistake in the script, 2 for a bad option or a file that c
 | `picture TAGS`, then `:PIXELS` lines | Every three lines of `#` and `.` make a row of blocks, which begins with those tags. A picture skips any row that double height covers. |
 | `viewer NAME`, then `SECONDS KEYS` lines | Presses, in order of time. The keys are digits, `red`, `green`, `yellow`, `blue`, `up`, `down`, `reveal` and `hold`. |
 
-A line that has nothing but `#`, `.` and spaces, and isn't blank, is reported as pixels that have lost their colon if it comes directly after a `picture` line or a line of pixels. Blanks at its ends are ignored, as on any line. Every other comment stays a comment, such as `# the roof` inside a picture, or `#####` after a blank line. So a lost colon still goes unnoticed if that leaves the line blank, or if the line starts with `#` and comes after a blank line, a comment, `links` or `reveal`.
-
-A half-typed number is forgotten when the next digit comes more than 3 seconds after the one before, and that digit starts a new number. Each gap counts by itself, so three digits may take 6 seconds. Digits that come sooner join up, even after a slip: `0 950` and then `1 100` dials 501.
-
 Each tag is a teletext control byte. It takes up one cell, and lasts to the end of its row.
 
 | Tags | Effect |
@@ -66,9 +122,17 @@ Each tag is a teletext control byte. It takes up one cell, and lasts to the end 
 | `{hold}` `{release}` | Fill the cells that tags take up with the latest block |
 | `{7b}` | Any byte below 80, in hex. This one is `{` |
 
-A script isn't refused because some of it can't be seen, so watch for two things:
+### Slips to watch for
+A script isn't refused because some of it can't be seen, which can happen in two ways:
 - A `|` row under a double-height one is hidden. Leave an empty `|` there.
 - The tags in a station's name run on into the clock. The clock is cyan, so a cyan background hides it, unless the name ends with `{no-background}`.
+
+A line that has nothing but `#`, `.` and spaces, and isn't blank, is reported as pixels that have lost their colon if it comes directly after a `picture` line or a line of pixels. Blanks at its ends are ignored, as on any line. Every other comment stays a comment, such as `# the roof` inside a picture, or `#####` after a blank line. So a lost colon still goes unnoticed if that leaves the line blank, or if the line starts with `#` and comes after a blank line, a comment, `links` or `reveal`.
+
+## Dialing
+Three digits dial a page, and a color key, `up` or `down` dials the page that it leads to. The old page stays on the screen until the dialed one is whole. Dialing the page that's already being waited for doesn't restart the wait, and dialing another gives it up.
+
+A half-typed number is forgotten when the next digit comes more than 3 seconds after the one before, and that digit starts a new number. Each gap counts by itself, so three digits may take 6 seconds. Digits that come sooner join up, even after a slip: `0 950` and then `1 100` dials 501.
 
 ## Rotating pages
 A long story can rotate through subpages under one number, and a slow reader can hold one.
@@ -116,7 +180,7 @@ With `--show waits`, Ann's report is:
     0.24s  300 arrived after 0.24s
     5.24s  300 revealed itself
 
-The count starts afresh whenever a page, a subpage or an edition comes onto the screen, or the page is dialed again. The `reveal` key cancels it, or conceals an answer that has already appeared. Other keys leave it running.
+The count starts afresh whenever a page, a subpage or an edition comes onto the screen, or the page is dialed again. The `reveal` key cancels it, or conceals an answer that has already appeared. Other keys leave it running, even while another page is being waited for.
 
 A page doesn't put off turning for an answer, and a subpage can be on the screen for a frame less than its time. So give a rotating page an `every` that's at least 0.04 seconds longer than its `reveal`. Then, if a viewer dials the page and presses nothing more, each subpage that it turns to shows its answer before it turns again, except in these cases:
 - A viewer who joins part way through a subpage can miss that answer. That can happen to the subpage that they first get, and to the one that a page catches up to after a hold, even if they ended the hold by dialing.
@@ -127,16 +191,18 @@ Keys can keep an answer from appearing too:
 - A held page doesn't change by itself. If the time is up during a hold, the answer waits until a key ends the hold.
 
 ## How it works
-There are 25 frames a second, and a page's turn takes 25 rows: a header, 23 rows of text, and one for its links and its time to reveal itself. Every page has one turn in the loop, the spare turns are shared in proportion to popularity, and stride scheduling spreads them out.
+A transmitter sends the magazine around a loop, a few rows between frames, and there are 25 frames a second. A page's turn always takes 25 rows: a header, 23 rows of text, and one for its links and its time to reveal itself. Every page has one turn in the loop, and a fixed number of spare turns are shared in proportion to popularity. Plain stride scheduling spreads them out, even where that bunches up a long loop's repeats.
 
-The old page stays on the screen until the dialed one is whole. With its other room, a receiver guesses the next key: the last link key that was used, and then red, green, yellow, blue, up and down.
+Each viewer's receiver has room for four pages. With the room that the screen and the dialed page don't need, it catches pages ahead by guessing the next key: the last link key that was used, and then red, green, yellow, blue, up and down. It stays on after the last press, so later editions of the page on its screen are still printed, and so are its answers.
+
+At the same instant, presses come first, then a page's own reveal, and then the rows.
 
 Time is simulated, and skips over the rows that a receiver would ignore. With 800 pages, a million page requests take about 4 seconds, or 7 with 1.4 GB of screens. A hundred viewers who each watch a few minutes of 800 rotating pages, at the end of the week, take about a second. A receiver catches every subpage of the pages that it has, so one that has four fast pages for a whole week between two presses takes a few seconds by itself. That cost is for each viewer whose set is left for days like this, so a hundred of them take minutes.
 
 ## What's proved
 The proofs start from the magazine and the presses once they've been read. They end at what the receiver has on its screen, before that's drawn and printed.
 
-The rules for holding, dialing and answers are proved of each step: a key is pressed, a row is heard, or a reveal falls due. It's only tested that nothing else happens between those steps, such as an answer showing early, a count being lost or a hold ending. It's also only tested that everything that happens gets into the report.
+The rules for holding, dialing and answers are proved of each step: a key is pressed, a row is heard, or a reveal falls due. What happens between those steps is among the things that are [only tested](#whats-only-tested).
 
 **The loop**
 - **Every page is in the loop,** whatever its popularity, and each turn sends all the rows of its page.
@@ -146,11 +212,11 @@ The rules for holding, dialing and answers are proved of each step: a key is pre
 
 **Subpages**
 - **Each turn carries the right subpage,** by the rule under "Rotating pages".
-- **Subpages go out in order, each for at least its time, and none is skipped,** however unpopular or often updated the page, unless an edition changes how many there are. That's their time on the air, so a viewer who tunes in part way gets less. That a viewer sees each of them is only tested.
-- **A subpage loses at most 0.04 seconds of its time,** counting from the last row of its first turn to the last row of the next subpage's, unless an edition changes how many there are. That a viewer then gets each answer, if `every` is 0.04 seconds longer than `reveal`, is only tested.
+- **Subpages go out in order, each for at least its time, and none is skipped,** however unpopular or often updated the page, unless an edition changes how many there are. That's their time on the air, so a viewer who tunes in part way gets less.
+- **A subpage loses at most 0.04 seconds of its time,** counting from the last row of its first turn to the last row of the next subpage's, unless an edition changes how many there are.
 
 **The screen**
-- **Subpages and editions are never mixed.** A turn sends the latest edition that had been published when it started. Every screen that a viewer gets has all the text of one subpage and the links of its edition in the magazine, with each row in its place. Up and down lead to the pages on either side. What's in the header is only tested.
+- **Subpages and editions are never mixed.** A turn sends the latest edition that had been published when it started. Below its header, every screen that a viewer gets has all the text of one subpage and the links of its edition in the magazine, with each row in its place. Up and down lead to the pages on either side.
 - **A receiver shows only what it heard.** Whatever it hears, in any order, its screen has every row of one subpage of one edition, byte for byte as they came.
 - **Catching ahead never discards the page being read.** That page stays exactly as it is, unless the page that the viewer dialed, or another subpage or a later edition of the same page, takes its place.
 - **A held page stays.** Nothing that's broadcast changes the screen during a hold, except the page that the viewer is waiting for. Nor does a held page reveal itself. Only the awaited page's arrival, a dial or the hold key ends the hold.
@@ -159,9 +225,9 @@ The rules for holding, dialing and answers are proved of each step: a key is pre
 - **A pause undoes any slip.** If a viewer leaves the digits alone for more than 3 seconds, and then types a page's number with no gap over 3 seconds, that page is dialed, whatever they typed before.
 
 **Answers**
-- **An answer never appears early.** Every page, subpage and edition comes onto the screen concealed. It only reveals itself if its edition has a `reveal` time, and it has been on the screen for that long. Which text `{conceal}` hides is only tested.
-- **An answer appears when its time is up,** to the hundredth, after that instant's presses and before its rows. A change of screen or dialing the page again restarts the count, and the `reveal` key cancels it. A hold puts the answer off until a key ends the hold. That the count carries on after a viewer's last press is only tested.
-- **Revealing changes nothing else in the receiver.** That a viewer gets the same pages at the same times as they would without the `reveal` line is only tested.
+- **An answer never appears early.** Every page, subpage and edition comes onto the screen concealed. It only reveals itself if its edition has a `reveal` time, and it has been on the screen for that long.
+- **While a count is running, the answer appears when its time is up,** to the hundredth, after that instant's presses and before its rows. A change of screen or dialing the page again restarts the count, and the `reveal` key cancels it. A hold puts the answer off until a key ends the hold.
+- **Revealing changes nothing else in the receiver.**
 
 **The wait**
 - **A dialed page comes.** A page of the magazine is shown at once, or by the end of the first turn of it that starts after the press, unless the viewer dials another first. That's within a loop and a turn, rounded up to whole frames, and within the page's own longest wait, which `--show schedule` prints.
@@ -170,16 +236,28 @@ The rules for holding, dialing and answers are proved of each step: a key is pre
 A receiver can't store a fifth page, since its memory is an array of four. The proofs don't say that the program finishes, or that it never panics.
 
 ## What's only tested
-- Which pages are caught ahead and which give up their room, what the reveal key prints, and that forgetting a half-typed number prints nothing.
-- That a viewer sees each subpage of a page that they've never held, in order, and when a page stops turning after their last press.
-- That a page in the receiver is kept up to date, also once a hold has ended, and that a receiver hears each row at most once. Skipping ahead in time is proved never to miss the dialed page, and for the rest it's compared with a frame-by-frame run.
-- That a viewer who comes back to a page doesn't get an earlier edition than before, and that a page's printed longest wait is at most 0.05s over the real one.
-- That a line of pixels that has lost its colon is reported, and that other comments change nothing.
-- Reading the script and the options, writing the header, decoding the control bytes, and drawing.
-- Printing the events, the summary and the schedule, and the exit codes.
+These things are tested, and aren't proved.
 
-A script plays 800 pages to 100 viewers on the built program. From what's printed, it checks each screen's rows and edition, where each key led, and when each page arrived. Another compares the captions, and the subpage and the answer on each screen, with a plain model of the broadcast and the receiver, for 200 small stations and for 800 rotating pages at the end of the week.
+**The script and the report**
+- The script and the options are read as this page says. A line of pixels that has lost its colon is reported, and other comments change nothing.
+- The header is written, the control bytes are decoded and the screen is drawn correctly. That includes which text `{conceal}` hides.
+- Everything that happens gets into the report. The events, the summary and the schedule are printed correctly, and the exit codes are right.
+- The `reveal` key prints the right thing, and forgetting a half-typed number prints nothing.
+- A page's printed longest wait is at most 0.05s over the real one.
+
+**The receiver**
+- Nothing happens between the steps that are proved. For example, no answer shows early, no count is lost and no hold ends.
+- The right pages are caught ahead, and the right ones give up their room.
+- A page in the receiver is kept up to date, also once a hold has ended. A viewer who comes back to a page doesn't get an earlier edition than before.
+- A receiver hears each row at most once. Skipping ahead in time gives the same result as a frame-by-frame run. The proofs only say that it never misses the dialed page.
+
+**Subpages and answers**
+- A viewer sees each subpage of a page that they've never held, in order, and the page stops turning at the right time after their last press.
+- If `every` is 0.04 seconds longer than `reveal`, a viewer gets each answer, with the exceptions under "Quiz pages".
+- The count toward an answer carries on after a viewer's last press.
+- A viewer gets the same pages at the same times as they would without the `reveal` line.
+
+`stet prove` checks the proofs, and `stet test --scripts` runs the tests. One test plays 800 pages to 100 viewers on the built program. From what's printed, it checks each screen's rows and edition, where each key led, and when each page arrived. Another compares the captions, and the subpage and the answer on each screen, with a plain model of the broadcast and the receiver, for 200 small stations and for 800 rotating pages at the end of the week.
 
 ## What's checked as it runs
-- That the script's reader hands over pages, editions and presses in order, presses within the time limit, and from 1 to 99 subpages in each edition.
-- Indexes and arithmetic that aren't proved safe.
+The program checks that the script's reader hands over pages, editions and presses in order, presses within the time limit, and from 1 to 99 subpages in each edition. It also checks any indexes and arithmetic that aren't proved safe.
