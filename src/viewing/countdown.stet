@@ -21,11 +21,10 @@ fn Session.reveal_before<E>(
   time: Time,
   notice: fn(Time, Event, Receiver) fails E,
 ) {
-  proved require @is_sound(air)
-  claim @is_sound(air)
-
   // No reveal gets ahead of a row that's sent before it.
   proved require time <= air.sent_at(@tick) + 1 or @tick == Size.largest()
+  proved require @is_sound(air)
+  claim @is_sound(air)
 
   // A reveal that's owed is told once, with the time that it was due.
   claim Session.tell.calls.size == Int((old self).owes_reveal(time))
