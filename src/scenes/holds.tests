@@ -1,6 +1,6 @@
 // The hold key. What it does to a page's own reveal is in quizzes.tests.
-import server/scenarios
-import ../main { expect_waits, run_tool, slowly }
+import server/scenarios { run_command }
+import ../main { expect_waits, slowly, with_tool }
 
 test "a held page stays put, and turns again once it's released" with scenarios {
   input = """
@@ -50,7 +50,7 @@ test "a held page stays put, and turns again once it's released" with scenarios 
     Bob         1      0        0   0.96s    0.96s
 
     """
-  expect_waits(input, expected)
+  with_tool(() => expect_waits(input, expected))
 }
 
 test "a dial or an arrival ends a hold, and hold abandons a half-typed number" with scenarios {
@@ -109,12 +109,14 @@ test "a dial or an arrival ends a hold, and hold abandons a half-typed number" w
     Cy          1      0        0   5.96s    5.96s
 
     """
-  expect_waits(input, expected)
+  with_tool(() => expect_waits(input, expected))
 }
 
 test "holding and releasing print no screen" with scenarios {
   input = "page 100\nviewer Ann\n0 hold 100\n1 hold\n2 hold"
-  output = run_tool("--plain {slowly}", input).stdout
-  expect output.starts_with("== Ann ==\n0.00s  nothing to hold\n0.96s  100 arrived")
-  expect output.contains("|\n\n1.00s  100 held\n2.00s  100 released\n\nviewer")
+  with_tool(() => {
+    output = run_command("--plain {slowly}", input: input).stdout
+    expect output.starts_with("== Ann ==\n0.00s  nothing to hold\n0.96s  100 arrived")
+    expect output.contains("|\n\n1.00s  100 held\n2.00s  100 released\n\nviewer")
+  })
 }

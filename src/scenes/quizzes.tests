@@ -1,6 +1,6 @@
 // Pages that reveal themselves.
-import server/scenarios { CommandResult }
-import ../main { blank_pages, captions, expect_waits, in_order, plain_screen, run_tool, slowly }
+import server/scenarios { CommandResult, run_command }
+import ../main { blank_pages, captions, expect_waits, in_order, plain_screen, slowly, with_tool }
 
 // The captions that follow page 300's arrival at 0.96s. It's due to reveal itself at 2.96s.
 fn after_quiz_arrives(presses: Str) -> List<Text> {
@@ -25,7 +25,9 @@ test "a quiz page reveals its own answer" with scenarios {
     + plain_screen(header, ["What has keys but no locks?", " A piano."])
     + "\nviewer  pages  ready  gave up  waited  longest\n"
     + "Ann         1      0        0   0.96s    0.96s\n"
-  expect run_tool("--plain {slowly}", input) == CommandResult { stdout: expected }
+  with_tool(() => {
+    expect run_command("--plain {slowly}", input: input) == CommandResult { stdout: expected }
+  })
 }
 
 test "the reveal key cancels the count, and dialing the page again restarts it" with scenarios {
@@ -74,7 +76,7 @@ test "the reveal key cancels the count, and dialing the page again restarts it" 
     Di          2      1        0   0.96s    0.96s
 
     """
-  expect_waits(input, expected)
+  with_tool(() => expect_waits(input, expected))
 }
 
 test "each edition has its own count, or none" with scenarios {
@@ -101,7 +103,7 @@ test "each edition has its own count, or none" with scenarios {
     Ann         1      0        0   0.96s    0.96s
 
     """
-  expect_waits(input, expected)
+  with_tool(() => expect_waits(input, expected))
 }
 
 test "the count runs on through keys that print no screen, and only while the page is on it"
@@ -155,12 +157,14 @@ test "the count runs on through keys that print no screen, and only while the pa
     Cy          4      3        0   0.96s    0.96s
 
     """
-  expect_waits(input, expected)
+  with_tool(() => expect_waits(input, expected))
 }
 
 test "a page that reveals itself leaves a half-typed number alone" with scenarios {
-  expect after_quiz_arrives("2 77\n3 7")
-    == ["2.96s  300 revealed itself", "3.00s  777 isn't in the magazine"]
+  with_tool(() => {
+    expect after_quiz_arrives("2 77\n3 7")
+      == ["2.96s  300 revealed itself", "3.00s  777 isn't in the magazine"]
+  })
 }
 
 test "each subpage reveals itself, also the one where the page stops turning" with scenarios {
@@ -189,7 +193,7 @@ test "each subpage reveals itself, also the one where the page stops turning" wi
     Ann         1      0        0   0.96s    0.96s
 
     """
-  expect_waits(input, expected)
+  with_tool(() => expect_waits(input, expected))
 }
 
 test "a reveal comes before the rows at the same instant, and is dropped if it's any later"
@@ -223,7 +227,7 @@ test "a reveal comes before the rows at the same instant, and is dropped if it's
     Bob         1      0        0   1.96s    1.96s
 
     """
-  expect_waits(input, expected)
+  with_tool(() => expect_waits(input, expected))
 }
 
 test "a subpage can be shown for a frame less than its time, so its answer needs that margin"
@@ -268,7 +272,7 @@ test "a subpage can be shown for a frame less than its time, so its answer needs
     """
   (delay, expected) = each(("5.04", with_margin), ("5.05", without_margin))
   input = "page 100 every 5.08\nreveal {delay}\n{nexts}viewer A\n0 100\n"
-  expect_waits(input, expected, "--repeats 0 --rows 16")
+  with_tool(() => expect_waits(input, expected, "--repeats 0 --rows 16"))
 }
 
 test "a viewer who joins part way through a subpage can miss its answer" with scenarios {
@@ -285,7 +289,7 @@ test "a viewer who joins part way through a subpage can miss its answer" with sc
 
     """
   input = "page 100 every 8\nreveal 5\nnext\nnext\nviewer A\n4 100\n"
-  expect_waits(input, expected, in_order)
+  with_tool(() => expect_waits(input, expected, in_order))
 }
 
 test "dialing a page again can cost an answer, and so can catching up after a hold" with scenarios {
@@ -324,21 +328,23 @@ test "dialing a page again can cost an answer, and so can catching up after a ho
     B           2      1        0   0.24s    0.24s
 
     """
-  expect_waits(input, expected, in_order)
+  with_tool(() => expect_waits(input, expected, in_order))
 }
 
 test "a hold doesn't stop the count, but keeps the reveal back until it ends" with scenarios {
   held = "1.00s  300 held"
-  expect after_quiz_arrives("1 hold") == [held]
-  expect after_quiz_arrives("2.96 hold") == ["2.96s  300 held"]
-  expect after_quiz_arrives("1 hold\n2 hold")
-    == [held, "2.00s  300 released", "2.96s  300 revealed itself"]
-  expect after_quiz_arrives("1 hold\n5 red\n9.01 hold")
-    == [held, "5.00s  red leads nowhere", "9.01s  300 released", "9.01s  300 revealed itself"]
-  expect after_quiz_arrives("1 hold\n9 777")
-    == [held, "9.00s  777 isn't in the magazine", "9.00s  300 revealed itself"]
-  expect after_quiz_arrives("1 hold\n9 700")
-    == [held, "9.00s  300 revealed itself", "10.96s  700 arrived after 1.96s"]
+  with_tool(() => {
+    expect after_quiz_arrives("1 hold") == [held]
+    expect after_quiz_arrives("2.96 hold") == ["2.96s  300 held"]
+    expect after_quiz_arrives("1 hold\n2 hold")
+      == [held, "2.00s  300 released", "2.96s  300 revealed itself"]
+    expect after_quiz_arrives("1 hold\n5 red\n9.01 hold")
+      == [held, "5.00s  red leads nowhere", "9.01s  300 released", "9.01s  300 revealed itself"]
+    expect after_quiz_arrives("1 hold\n9 777")
+      == [held, "9.00s  777 isn't in the magazine", "9.00s  300 revealed itself"]
+    expect after_quiz_arrives("1 hold\n9 700")
+      == [held, "9.00s  300 revealed itself", "10.96s  700 arrived after 1.96s"]
+  })
 }
 
 test "a page that's left on hold never reveals itself" with scenarios {
@@ -359,16 +365,18 @@ test "a page that's left on hold never reveals itself" with scenarios {
     B           1      0        0   0.24s    0.24s
 
     """
-  expect_waits(input, expected, in_order)
+  with_tool(() => expect_waits(input, expected, in_order))
 }
 
 test "a reveal that a hold kept back gives way to presses, and to an awaited page" with scenarios {
   (held, released) = ("1.00s  300 held", "9.00s  300 released")
-  expect after_quiz_arrives("1 hold\n9 hold hold") == [held, released, "9.00s  300 held"]
-  expect after_quiz_arrives("1 hold\n5 reveal\n9 hold") == [held, "5.00s  revealed", released]
-  expect after_quiz_arrives("1 hold\n9 300")
-    == [held, "9.00s  300 was ready, with no wait", "11.00s  300 revealed itself"]
-  expect after_quiz_arrives("1 700 hold") == [held, "4.96s  700 arrived after 3.96s"]
+  with_tool(() => {
+    expect after_quiz_arrives("1 hold\n9 hold hold") == [held, released, "9.00s  300 held"]
+    expect after_quiz_arrives("1 hold\n5 reveal\n9 hold") == [held, "5.00s  revealed", released]
+    expect after_quiz_arrives("1 hold\n9 300")
+      == [held, "9.00s  300 was ready, with no wait", "11.00s  300 revealed itself"]
+    expect after_quiz_arrives("1 700 hold") == [held, "4.96s  700 arrived after 3.96s"]
+  })
 }
 
 test "a dial that ends a hold restarts the count, or lets the answer out if its page is missing"
@@ -413,5 +421,5 @@ test "a dial that ends a hold restarts the count, or lets the answer out if its 
     B           1      0        0   0.24s    0.24s
 
     """
-  expect_waits(input, expected, in_order)
+  with_tool(() => expect_waits(input, expected, in_order))
 }

@@ -1,6 +1,6 @@
 // The waits, the summary and the schedule.
-import server/scenarios { CommandResult }
-import ../main { expect_waits, run_tool, slowly, station }
+import server/scenarios { CommandResult, run_command, write_file }
+import ../main { expect_waits, slowly, station, with_tool }
 
 test "each viewer's waits, worked by hand" with scenarios {
   expected = """
@@ -21,8 +21,10 @@ test "each viewer's waits, worked by hand" with scenarios {
     Bob         1      0        1   1.46s    0.96s
 
     """
-  expect run_tool("in --show waits {slowly}", file: station) == CommandResult { stdout: expected }
-  expect run_tool("--show waits {slowly}", station).stdout == expected
+  with_tool(() => {
+    expect run_command("in --show waits {slowly}") == CommandResult { stdout: expected }
+    expect run_command("--show waits {slowly}", input: station).stdout == expected
+  })
 }
 
 test "the summary adds up every wait, including those that were given up" with scenarios {
@@ -38,12 +40,14 @@ test "the summary adds up every wait, including those that were given up" with s
     Di          1      0        3   2.96s    1.50s
 
     """
-  expect_waits(input, expected)
+  with_tool(() => expect_waits(input, expected))
 }
 
 test "a press at the end of time is answered at once" with scenarios {
-  result = run_tool("--rows 16", "page 100\nviewer a\n999999999999.99 100")
-  expect result.stdout.contains("1000000000000.04s  100 arrived after 0.05s")
+  with_tool(() => {
+    result = run_command("--rows 16", input: "page 100\nviewer a\n999999999999.99 100")
+    expect result.stdout.contains("1000000000000.04s  100 arrived after 0.05s")
+  })
 }
 
 test "the schedule gives the popular page every other turn" with scenarios {
@@ -60,8 +64,10 @@ test "the schedule gives the popular page every other turn" with scenarios {
 
     """
   input = "page 100 popularity 90\npage 101\npage 102 popularity 0\npage 103"
-  expect run_tool("--show schedule --repeats 2 --rows 5", input)
-    == CommandResult { stdout: expected }
+  with_tool(() => {
+    expect run_command("--show schedule --repeats 2 --rows 5", input: input)
+      == CommandResult { stdout: expected }
+  })
 }
 
 test "by default, there are twice as many spare turns as pages" with scenarios {
@@ -76,8 +82,10 @@ test "by default, there are twice as many spare turns as pages" with scenarios {
     300            0      1         2.52s
 
     """
-  script = "page 100\npage 200\npage 300 popularity 0\n"
-  expect run_tool("in --show schedule", file: script) == CommandResult { stdout: expected }
+  with_tool(() => {
+    write_file("tv.txt", "page 100\npage 200\npage 300 popularity 0\n")
+    expect run_command("tv.txt --show schedule") == CommandResult { stdout: expected }
+  })
 }
 
 const demo: [u8] = embed "../../examples/gullfax.txt"
@@ -104,6 +112,9 @@ test "the demo station plays, and its quiz keeps its answers until they are reve
     Bob         2      0        1   5.68s    4.56s
 
     """
-  expect run_tool("in --show waits", file: demo) == CommandResult { stdout: expected }
-  expect run_tool("in --plain", file: demo).stdout.count("bagels") == 1
+  with_tool(() => {
+    write_file("demo", demo)
+    expect run_command("demo --show waits") == CommandResult { stdout: expected }
+    expect run_command("demo --plain").stdout.count("bagels") == 1
+  })
 }

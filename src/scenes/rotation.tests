@@ -1,6 +1,6 @@
 // Pages that turn through their subpages.
-import server/scenarios { CommandResult }
-import ../main { expect_waits, plain_screen, run_tool, slowly }
+import server/scenarios { CommandResult, run_command }
+import ../main { expect_waits, plain_screen, slowly, with_tool }
 
 test "a page turns to its next subpage, which is concealed again" with scenarios {
   input = """
@@ -24,7 +24,9 @@ test "a page turns to its next subpage, which is concealed again" with scenarios
     + plain_screen("P100 TV                         00:00:02", ["Second half"])
     + "\nviewer  pages  ready  gave up  waited  longest\n"
     + "Ann         1      0        0   0.96s    0.96s\n"
-  expect run_tool("--plain {slowly}", input) == CommandResult { stdout: expected }
+  with_tool(() => {
+    expect run_command("--plain {slowly}", input: input) == CommandResult { stdout: expected }
+  })
 }
 
 test "a viewer joins the rotation where it is, and sees it once around" with scenarios {
@@ -66,7 +68,7 @@ test "a viewer joins the rotation where it is, and sees it once around" with sce
     Cy          1      0        0   1.96s    1.96s
 
     """
-  expect_waits(input, expected)
+  with_tool(() => expect_waits(input, expected))
 }
 
 test "each later edition is printed, and turns once around" with scenarios {
@@ -103,7 +105,7 @@ test "each later edition is printed, and turns once around" with scenarios {
     Ann         1      0        0   0.96s    0.96s
 
     """
-  expect_waits(input, expected)
+  with_tool(() => expect_waits(input, expected))
 }
 
 test "a page that was caught ahead keeps turning off the screen" with scenarios {
@@ -142,5 +144,5 @@ test "a page that was caught ahead keeps turning off the screen" with scenarios 
     Bob         2      1        0   0.96s    0.96s
 
     """
-  expect_waits(input, expected)
+  with_tool(() => expect_waits(input, expected))
 }

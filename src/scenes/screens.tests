@@ -1,6 +1,6 @@
 // What the screens look like.
-import server/scenarios { CommandResult }
-import ../main { in_order, plain_screen, run_tool, slowly, station }
+import server/scenarios { CommandResult, run_command }
+import ../main { in_order, plain_screen, slowly, station, with_tool }
 
 test "a screen follows each change, and reveal shows what was concealed" with scenarios {
   header = "P100 TV                         00:00:03"
@@ -11,21 +11,27 @@ test "a screen follows each change, and reveal shows what was concealed" with sc
     + "6.00s  concealed\n"
     + plain_screen(header, ["Hello"])
   input = station + "\nviewer Cy\n1 100\n5 reveal\n6 reveal"
-  output = run_tool("--plain {slowly}", input).stdout
-  expect output.contains(expected)
-  expect output.contains(plain_screen("P101 TV                         00:00:04", ["New news"]))
+  with_tool(() => {
+    output = run_command("--plain {slowly}", input: input).stdout
+    expect output.contains(expected)
+    expect output.contains(plain_screen("P101 TV                         00:00:04", ["New news"]))
+  })
 }
 
 test "the longest name fills the header" with scenarios {
   name = "ABCDEFGHIJKLMNOPQRSTUVWXYZ"
-  output = run_tool("--plain", "station {name}\npage 100\nviewer a\n0 100").stdout
-  expect output.contains("|P100 {name} 00:00:00|")
+  with_tool(() => {
+    output = run_command("--plain", input: "station {name}\npage 100\nviewer a\n0 100").stdout
+    expect output.contains("|P100 {name} 00:00:00|")
+  })
 }
 
 test "a double-height picture is shown whole" with scenarios {
   input = "page 100\npicture \{double}\{red-blocks}\n:##\n:##\n:##\n:#\n:#\n:#\nviewer a\n0 100"
   expected = ["█", "█", "▌", "▌", " "].map(block => "|  {block}{" ".repeat(37)}|").join("\n")
-  expect run_tool("--plain", input).stdout.lines()[3..8].join("\n") == expected
+  with_tool(() => {
+    expect run_command("--plain", input: input).stdout.lines()[3..8].join("\n") == expected
+  })
 }
 
 test "a second `station` line replaces the first, and `links` doesn't end a picture"
@@ -49,7 +55,9 @@ test "a second `station` line replaces the first, and `links` doesn't end a pict
     + plain_screen("P100 TV                         00:00:00", ["  ▌", "  🬺", "  🬎", "", "Home"])
     + "\nviewer  pages  ready  gave up  waited  longest\n"
     + "A           1      0        0   0.24s    0.24s\n"
-  expect run_tool("{in_order} --plain", input) == CommandResult { stdout: expected }
+  with_tool(() => {
+    expect run_command("{in_order} --plain", input: input) == CommandResult { stdout: expected }
+  })
 }
 
 test "other comments in and around a picture stay comments" with scenarios {
@@ -73,12 +81,16 @@ test "other comments in and around a picture stay comments" with scenarios {
     + plain_screen("P100 CAROUSEL                   00:00:00", [" 🬴", "Home"])
     + "\nviewer  pages  ready  gave up  waited  longest\n"
     + "A           1      0        0   0.24s    0.24s\n"
-  expect run_tool("{in_order} --plain", input) == CommandResult { stdout: expected }
+  with_tool(() => {
+    expect run_command("{in_order} --plain", input: input) == CommandResult { stdout: expected }
+  })
 }
 
 test "screens are in color unless they're plain" with scenarios {
-  expect run_tool("in", file: station).stdout.contains("P100 \x1b[0;38;5;226;48;5;16mTV")
-  expect not run_tool("in --plain", file: station).stdout.contains("\x1b")
+  with_tool(() => {
+    expect run_command("in").stdout.contains("P100 \x1b[0;38;5;226;48;5;16mTV")
+    expect not run_command("in --plain").stdout.contains("\x1b")
+  })
 }
 
 test "a screen in color, byte for byte" with scenarios {
@@ -105,5 +117,7 @@ test "a screen in color, byte for byte" with scenarios {
     + "{white}{" ".repeat(40)}{reset}\n".repeat(21)
     + "\n\nviewer  pages  ready  gave up  waited  longest\n"
     + "A           1      0        0   0.24s    0.24s\n"
-  expect run_tool("", input) == CommandResult { stdout: expected }
+  with_tool(() => {
+    expect run_command("", input: input) == CommandResult { stdout: expected }
+  })
 }
